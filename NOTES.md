@@ -1,0 +1,16 @@
+# Notes
+
+## Open questions
+- **Is it a conflict if someone else changed an edited cell to the very value that I typed?** It is, as the spec makes no exception. Two people who each take a stock of 10 down to 9 would otherwise lose a sale.
+- **Is a cell still edited once it's typed back to what the grid last read?** It isn't, so it's neither written nor a conflict.
+- **Does deleting a row edit its cells?** It does, so someone else's change to any of them is a conflict.
+- **Has a cell changed if someone else changed it and then changed it back?** It hasn't. Only values are compared.
+
+## Rules that must always hold
+1. A row that I add and then delete is never written.
+2. My edits stay with their row when I sort or refresh, and when I or anyone else changes its key.
+3. If someone else has changed a cell that I edited, my save reports a conflict and writes nothing, even if I've refreshed since.
+4. A save writes the last value that I typed in each cell, and leaves every other cell as the table has it.
+5. If the rows that I want have unique keys, my save goes through, in whatever order I typed them.
+6. A save happens whole or not at all, and one that doesn't happen loses none of my edits.
+7. Every row that differs between the two final tables is reported, and no other.
