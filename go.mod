@@ -1,0 +1,3 @@
+module queryconsole
+
+go 1.23

@@ -1,0 +1,33 @@
+// The small table that most tests start from.
+import ./legacy { Table }
+import ./tables { Assignment, Column, Columns, Value, Write }
+
+pub const id_column = 0
+pub const email_column = 1
+pub const name_column = 2
+
+pub const people_columns: Columns = [
+  Column { name: "id", is_unique: true },
+  Column { name: "email", is_unique: true },
+  Column { name: "name", is_unique: false },
+]
+
+pub fn person(id: Int, email: Str, name: Str) -> List<Value> {
+  [:number(id), :text(email), :text(name)]
+}
+
+pub const ann = person(1, "ann@x", "Ann")
+pub const bo = person(2, "bo@x", "Bo")
+pub const cy = person(3, "cy@x", "Cy")
+
+pub fn table_of(rows: [List<Value>]) -> Table {
+  var people = Table.create(people_columns)
+  people.apply(rows.map(values => Write.insert(values)))
+  people
+}
+
+pub fn contents(people: Table) -> List<List<Value>> { people.rows().map(row => row.values) }
+
+pub fn update(id: Int, column: Size, take value: Value) -> Write {
+  :update(:number(id), [Assignment { column, value }])
+}

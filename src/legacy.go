@@ -1,0 +1,100 @@
+// The Go side of legacy.stet. It only converts between Stet's types and the console's.
+package main
+
+import (
+	"errors"
+
+	"queryconsole/console"
+)
+
+type Table struct{ inner *console.Table }
+
+func TableCreate(columns []Column) *Table {
+	return &Table{console.NewTable(convertAll(columns, toColumn))}
+}
+
+func (t *Table) Rows() []StoredRow {
+	return convertAll(t.inner.Rows(), func(row console.Row) StoredRow {
+		return StoredRow{ID: row.ID, Values: convertAll(row.Values, fromValue)}
+	})
+}
+
+func (t *Table) Apply(writes []Write) error {
+	return fromError(t.inner.Apply(convertAll(writes, toStatement)))
+}
+
+func convertAll[From, To any](items []From, convert func(From) To) []To {
+	converted := make([]To, len(items))
+	for i, item := range items {
+		converted[i] = convert(item)
+	}
+	return converted
+}
+
+func toColumn(column Column) console.Column {
+	return console.Column{Name: column.Name, Unique: column.IsUnique}
+}
+
+func toValue(value Value) console.Value {
+	switch value := value.(type) {
+	case ValueNull:
+		return console.Value{}
+	case ValueNumber:
+		return console.Value{Kind: console.Number, Number: value.Value}
+	case ValueText:
+		return console.Value{Kind: console.Text, Text: value.Value}
+	}
+	panic("unknown kind of value")
+}
+
+func fromValue(value console.Value) Value {
+	switch value.Kind {
+	case console.Null:
+		return ValueNull{}
+	case console.Number:
+		return ValueNumber{Value: value.Number}
+	case console.Text:
+		return ValueText{Value: value.Text}
+	}
+	panic("unknown kind of value")
+}
+
+func toAssignment(assignment Assignment) console.Assignment {
+	return console.Assignment{Column: assignment.Column, Value: toValue(assignment.Value)}
+}
+
+func toStatement(write Write) console.Statement {
+	switch write := write.(type) {
+	case WriteInsert:
+		return console.Insert{Values: convertAll(write.Values, toValue)}
+	case WriteUpdate:
+		assignments := convertAll(write.Assignments, toAssignment)
+		return console.Update{Key: toValue(write.Key), Assignments: assignments}
+	case WriteDelete:
+		return console.Delete{Key: toValue(write.Key)}
+	}
+	panic("unknown kind of write")
+}
+
+// fromError turns a failed transaction into a Refusal, and leaves nil as it is.
+func fromError(err error) error {
+	var failed console.StatementError
+	if !errors.As(err, &failed) {
+		return err
+	}
+	return Refusal{Index: failed.Index, Violation: fromCause(failed.Err)}
+}
+
+func fromCause(err error) Violation {
+	var noRow console.NoRowError
+	var duplicate console.DuplicateError
+	switch {
+	case errors.As(err, &noRow):
+		return ViolationNoRow{Key: fromValue(noRow.Key)}
+	case errors.As(err, &duplicate):
+		return ViolationDuplicate{Column: duplicate.Column, Value: fromValue(duplicate.Value)}
+	case errors.Is(err, console.ErrNullKey):
+		return ViolationNullKey{}
+	}
+	panic(err)
+}

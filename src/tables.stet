@@ -1,0 +1,23 @@
+// The data that both buffers exchange with the table.
+
+pub type Value = null | number(Int) | text(Text)
+
+// Any number of rows may hold null in a unique column, except in the key.
+pub data Column { name: Text, is_unique: Bool }
+
+// The first column is the key, which is unique and never null.
+pub const key_column = 0
+
+pub type Columns = List<Column> where it.size > 0 and it[key_column].is_unique
+
+// The table gives each row a hidden id, which outlasts changes to its key and is never used again.
+pub type RowId = Int
+
+pub data StoredRow { id: RowId, values: List<Value> }
+pub data Assignment { column: Size, value: Value }
+
+// A write names its row by the key that the row has when the write runs.
+pub type Write =
+  | insert(values: List<Value>)
+  | update(key: Value, assignments: List<Assignment>)
+  | delete(key: Value)
