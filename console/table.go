@@ -72,6 +72,7 @@ func (e StatementError) Unwrap() error { return e.Err }
 
 // Table is an in-memory table. Apply needs exclusive access to it.
 type Table struct {
+	width   int
 	rows    map[int][]Value
 	indexes []uniqueIndex // The key's comes first.
 	lastID  int
@@ -84,7 +85,7 @@ type uniqueIndex struct {
 }
 
 func NewTable(columns []Column) *Table {
-	t := &Table{rows: map[int][]Value{}}
+	t := &Table{width: len(columns), rows: map[int][]Value{}}
 	for i, column := range columns {
 		if i == keyColumn || column.Unique {
 			t.indexes = append(t.indexes, uniqueIndex{column: i, ids: map[Value]int{}})

@@ -1,4 +1,5 @@
 // The small table that most tests start from.
+import ./grids { Action }
 import ./legacy { Table }
 import ./tables { Assignment, Column, Columns, Value, Write }
 
@@ -30,4 +31,12 @@ pub fn contents(people: Table) -> List<List<Value>> { people.rows().map(row => r
 
 pub fn update(id: Int, column: Size, take value: Value) -> Write {
   :update(:number(id), [Assignment { column, value }])
+}
+
+pub fn set(position: Size, column: Size, take value: Value) -> Action {
+  :set(position, Assignment { column, value })
+}
+
+pub fn add(values: [Value]) -> Action {
+  :add(List.filled_by(values.size, column => Assignment { column, value: values[column] }))
 }

@@ -23,6 +23,54 @@ func (t *Table) Apply(writes []Write) error {
 	return fromError(t.inner.Apply(convertAll(writes, toStatement)))
 }
 
+type OldBuffer struct{ inner *console.Buffer }
+
+func OldBufferOpen(source *Table) *OldBuffer {
+	return &OldBuffer{console.NewBuffer(source.inner)}
+}
+
+var rowStates = map[console.State]RowState{
+	console.Unchanged: RowStateUnchanged,
+	console.Edited:    RowStateEdited,
+	console.Added:     RowStateAdded,
+	console.Deleted:   RowStateDeleted,
+}
+
+func (o *OldBuffer) Shown() []ShownRow {
+	return convertAll(o.inner.Rows(), func(row console.GridRow) ShownRow {
+		return ShownRow{Values: convertAll(row.Values, fromValue), State: rowStates[row.State]}
+	})
+}
+
+func (o *OldBuffer) Perform(action Action, source *Table) error {
+	var err error
+	switch action := action.(type) {
+	case ActionSet:
+		err = o.inner.Set(action.Position, toAssignment(action.Assignment))
+	case ActionAdd:
+		o.inner.Add(convertAll(action.Assignments, toAssignment))
+	case ActionDelete:
+		err = o.inner.Delete(action.Position)
+	case ActionRevert:
+		err = o.inner.Revert(action.Position)
+	case ActionSort:
+		o.inner.Sort(action.Sorting.Column, action.Sorting.IsDescending)
+	case ActionRefresh:
+		o.inner.Refresh(source.inner)
+	default:
+		panic("unknown kind of action")
+	}
+	return fromError(err)
+}
+
+func (o *OldBuffer) Pending() []Write {
+	return convertAll(o.inner.Pending(), fromStatement)
+}
+
+func (o *OldBuffer) Save(target *Table) error {
+	return fromError(o.inner.Save(target.inner))
+}
+
 func convertAll[From, To any](items []From, convert func(From) To) []To {
 	converted := make([]To, len(items))
 	for i, item := range items {
@@ -63,6 +111,10 @@ func toAssignment(assignment Assignment) console.Assignment {
 	return console.Assignment{Column: assignment.Column, Value: toValue(assignment.Value)}
 }
 
+func fromAssignment(assignment console.Assignment) Assignment {
+	return Assignment{Column: assignment.Column, Value: fromValue(assignment.Value)}
+}
+
 func toStatement(write Write) console.Statement {
 	switch write := write.(type) {
 	case WriteInsert:
@@ -76,13 +128,31 @@ func toStatement(write Write) console.Statement {
 	panic("unknown kind of write")
 }
 
-// fromError turns a failed transaction into a Refusal, and leaves nil as it is.
+func fromStatement(statement console.Statement) Write {
+	switch statement := statement.(type) {
+	case console.Insert:
+		return WriteInsert{Values: convertAll(statement.Values, fromValue)}
+	case console.Update:
+		assignments := convertAll(statement.Assignments, fromAssignment)
+		return WriteUpdate{Key: fromValue(statement.Key), Assignments: assignments}
+	case console.Delete:
+		return WriteDelete{Key: fromValue(statement.Key)}
+	}
+	panic("unknown kind of statement")
+}
+
+// fromError turns the console's errors into the port's failures, and leaves nil as it is.
 func fromError(err error) error {
 	var failed console.StatementError
-	if !errors.As(err, &failed) {
-		return err
+	switch {
+	case errors.As(err, &failed):
+		return Refusal{Index: failed.Index, Violation: fromCause(failed.Err)}
+	case errors.Is(err, console.ErrNoSuchRow):
+		return RejectionNoSuchRow
+	case errors.Is(err, console.ErrRowDeleted):
+		return RejectionRowDeleted
 	}
-	return Refusal{Index: failed.Index, Violation: fromCause(failed.Err)}
+	return err
 }
 
 func fromCause(err error) Violation {

@@ -1,0 +1,23 @@
+// What a user sees in a grid and can do there, whichever buffer is behind it.
+import ./tables { Assignment, Value }
+
+// A row's place in the grid, counted from 0.
+pub type Position = Size
+
+// A deleted row stays in the grid until the next save.
+pub type RowState = unchanged | edited | added | deleted
+
+pub data ShownRow { values: List<Value>, state: RowState }
+
+pub data Sorting { column: Size, is_descending: Bool = false }
+
+pub type Action =
+  | set(position: Position, assignment: Assignment)
+  | add(assignments: List<Assignment>)
+  | delete(position: Position)
+  | revert(position: Position)
+  | sort(sorting: Sorting)
+  | refresh
+
+// Why a grid can't take an action.
+pub type Rejection = no_such_row | row_deleted
