@@ -21,3 +21,6 @@ pub type Write =
   | insert(values: List<Value>)
   | update(key: Value, assignments: List<Assignment>)
   | delete(key: Value)
+
+// What the table held at one moment, by each row's hidden id.
+pub type Snapshot = Map<RowId, List<Value>>

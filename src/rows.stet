@@ -1,0 +1,178 @@
+// One row of the new buffer. It keeps the outcome of its edits and not their history, so any number
+// of them come to at most one change.
+import ./grids { RowState, ShownRow }
+import ./tables { Assignment, RowId, Snapshot, Value, key_column }
+
+pub data Cell {
+  seen: Value,    // What the user saw before editing it or deleting its row.
+  latest: Value,  // What the table held at the last refresh.
+  typed: Value?,
+}
+
+fn Cell.loaded(value: Value) -> Cell { Cell { seen: value, latest: value, typed: none } }
+
+pub fn Cell.shown(self) -> Value { @typed else @latest }
+
+pub data Row {
+  id: RowId?,  // This is none for a row that the user added.
+  cells: List<Cell>,
+  is_deleted: Bool = false,
+}
+
+// The net effect of a row's edits. `before` is what the table holds now.
+pub type Change =
+  | insert(after: List<Value>)
+  | update(before: List<Value>, after: List<Value>)
+  | delete(before: List<Value>)
+
+pub fn Row.loaded(id: RowId, values: [Value]) -> Row {
+  claim result.id == id and not result.has_edits()
+
+  Row { id, cells: values.map(value => Cell.loaded(value)) }
+}
+
+// Cells that aren't given a value are null.
+pub fn Row.added(width: Size, assignments: [Assignment]) -> Row {
+  claim result.id is none and not result.is_deleted
+
+  var row = Row { id: none, cells: List.filled(width, Cell.loaded(:null)) }
+  for assignment in assignments { row.set(assignment.column, assignment.value) }
+  row
+}
+
+pub fn Row.has_edits(self) -> Bool {
+  @id is none or @is_deleted or @cells.any(cell => cell.typed is not none)
+}
+
+fn Row.state(self) -> RowState {
+  if @is_deleted { return :deleted }
+  if @id is none { return :added }
+  if @has_edits() { :edited } else { :unchanged }
+}
+
+pub fn Row.shown(self) -> ShownRow {
+  ShownRow { values: @cells.map(cell => cell.shown()), state: @state() }
+}
+
+// Typing a cell's first value again undoes its edit, unless a refresh has found that someone else
+// changed it. The grid would then show their value in place of what was just typed.
+pub fn Row.set(edit self, column: Size, value: Value) {
+  require column < @cells.size
+
+  claim @cells[column].shown() == value and @cells[column].seen == old @cells[column].seen
+  claim @id == old @id and @is_deleted == old @is_deleted and @cells.size == old @cells.size
+  claim every other, cell in @cells { other == column or cell == (old @cells)[other] }
+
+  edit cell = @cells[column]
+  cell.typed = if value == cell.seen and value == cell.latest { none } else { value }
+}
+
+// Drops the row's edits. An added row has nothing to go back to, so it's deleted.
+pub fn Row.revert(edit self) {
+  claim @id == old @id
+  claim if @id is none { @is_deleted } else { not @has_edits() }
+
+  @is_deleted = @id is none
+  if @id is not none { @cells = @cells.map(cell => Cell.loaded(cell.latest)) }
+}
+
+// Takes in what the table holds now. An edited cell goes on remembering what the user saw, or a
+// refresh would hide a conflict.
+pub fn Row.refreshed(self, snapshot: Snapshot) -> Row {
+  claim has_same_edits(result, self)
+
+  id = @id else return self
+  stored = snapshot.get(id) else return self
+  cells = List.filled_by(@cells.size, column => {
+    if @is_at_stake(column) {
+      Cell { ..@cells[column], latest: stored[column] }
+    } else {
+      Cell.loaded(stored[column])
+    }
+  })
+
+  Row { id, cells, is_deleted: @is_deleted }
+}
+
+// They're the same row, with the same values typed over the same values seen.
+pub spec fn has_same_edits(a: Row, b: Row) -> Bool {
+  a.id == b.id
+    and a.is_deleted == b.is_deleted
+    and a.cells.size == b.cells.size
+    and every column, cell in a.cells {
+      cell.typed == b.cells[column].typed
+        and if a.is_deleted or cell.typed is not none { cell.seen == b.cells[column].seen }
+    }
+}
+
+// Whether a save would overwrite or delete what the table has in this cell.
+fn Row.is_at_stake(self, column: Size) -> Bool { @is_deleted or @cells[column].typed is not none }
+
+// Someone else got there first.
+pub type Interference =
+  | cell_changed(key: Value, column: Size, seen: Value, theirs: Value)
+  | row_deleted(key: Value)
+
+// Someone else has changed or deleted a cell that the user edited, or changed a row that the user
+// deleted.
+pub spec fn is_overtaken(row: Row, snapshot: Snapshot) -> Bool {
+  id = row.id else return false
+  stored = snapshot.get(id)
+    else return not row.is_deleted and any cell in row.cells { cell.typed is not none }
+
+  any column, cell in row.cells {
+    (row.is_deleted or cell.typed is not none) and stored.get(column) != cell.seen
+  }
+}
+
+pub fn Row.interference(self, snapshot: Snapshot) -> List<Interference> {
+  claim result.is_empty() == not is_overtaken(self, snapshot)
+
+  id = @id else return []
+  stored = snapshot.get(id) else {
+    return if @state() is :edited { [:row_deleted(@cells[key_column].latest)] } else { [] }
+  }
+
+  var found = List<Interference>()
+  for column, cell in @cells {
+    if @is_at_stake(column) and stored[column] != cell.seen {
+      found.push(:cell_changed(stored[key_column], column, cell.seen, stored[column]))
+    }
+  }
+
+  found
+}
+
+// Lays the row's edits over what the table holds now. Returns none if there's nothing to write.
+pub fn Row.change(self, snapshot: Snapshot) -> Change? {
+  // A row that's added and then deleted is never written, and nor is one without edits.
+  claim if (@id is none and @is_deleted) or not @has_edits() { result is none }
+
+  // Any other added row is inserted as it's shown.
+  claim if @id is none and not @is_deleted { result == Change.insert(@shown().values) }
+
+  // A stored row is deleted if the user deleted it. Otherwise it ends up with what was typed, and
+  // its other cells are left alone.
+  claim if @id is some(id) and snapshot.get(id) is some(stored) and stored.size == @cells.size {
+    match result {
+      some(:delete(before)) => @is_deleted and before == stored
+      some(:update(before, after)) => before == stored and is_typed_over(self, stored, after)
+      some(:insert(_)) => false
+      none => is_typed_over(self, stored, stored)
+    }
+  }
+
+  if not @has_edits() { return none }
+  id = @id else return if @is_deleted { none } else { Change.insert(@shown().values) }
+  before = try snapshot.get(id)
+  if @is_deleted { return Change.delete(before) }
+
+  after = List.filled_by(@cells.size, column => @cells[column].typed else before[column])
+  if after == before { none } else { Change.update(before, after) }
+}
+
+spec fn is_typed_over(row: Row, before: [Value], after: [Value]) -> Bool {
+  not row.is_deleted and after.size == before.size and every column, cell in row.cells {
+    after.get(column) == if cell.typed is none { before.get(column) } else { cell.typed }
+  }
+}
