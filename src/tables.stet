@@ -2,6 +2,16 @@
 
 pub type Value = null | number(Int) | text(Text)
 
+// Null comes first, then numbers, and then text by its bytes.
+pub table sorts_before(a: Value, b: Value) -> Bool {
+  _          | :null      => false
+  :null      | _          => true
+  :number(x) | :number(y) => x < y
+  :number(_) | :text(_)   => true
+  :text(_)   | :number(_) => false
+  :text(x)   | :text(y)   => x < y
+}
+
 // Any number of rows may hold null in a unique column, except in the key.
 pub data Column { name: Text, is_unique: Bool }
 
@@ -24,3 +34,9 @@ pub type Write =
 
 // What the table held at one moment, by each row's hidden id.
 pub type Snapshot = Map<RowId, List<Value>>
+
+pub fn snapshot_of(take rows: List<StoredRow>) -> Snapshot {
+  var snapshot = Snapshot()
+  for row in take rows { snapshot[row.id] = row.values }
+  snapshot
+}
