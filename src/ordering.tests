@@ -1,0 +1,85 @@
+// The real Go table is the judge of each order.
+import ./fixtures { ann, bo, contents, cy, id_column, people_columns, person, table_of, update }
+import ./tables { snapshot_of }
+
+// Orders the changes, and checks that the table takes the writes.
+fn writes_for(start: [List<Value>], changes: [Change]) -> List<Write> {
+  var people = table_of(start)
+  writes = order_writes(people_columns, snapshot_of(people.rows()), changes)
+  people.apply(writes)
+  writes
+}
+
+fn rekey(row: [Value], id: Int) -> Change { :update(row, [:number(id), row[1], row[2]]) }
+
+test "deletes come first, then updates from the free end of a chain, and then inserts" {
+  di = person(1, "cy@x", "Di")
+  expect writes_for([ann, bo, cy], [:insert(di), rekey(ann, 2), rekey(bo, 3), :delete(cy)]) == [
+    :delete(:number(3)),
+    update(2, id_column, :number(3)),
+    update(1, id_column, :number(2)),
+    :insert(di),
+  ]
+}
+
+test "a swap parks one row" {
+  expect writes_for([ann, bo], [rekey(ann, 2), rekey(bo, 1)]) == [
+    update(1, id_column, :text("~1")),
+    update(2, id_column, :number(1)),
+    :update(:text("~1"), [Assignment { column: id_column, value: :number(2) }]),
+  ]
+}
+
+fn keyed(key: Str) -> List<Value> { [:text(key), :null, :null] }
+
+test "a temporary value is none that the table has or is about to have" {
+  changes: List<Change> = [
+    :update(cy, keyed("~2")),
+    :insert(keyed("~3")),
+    rekey(ann, 2),
+    rekey(bo, 1),
+  ]
+  expect writes_for([ann, bo, cy, keyed("~1")], changes)[1] == update(1, id_column, :text("~4"))
+}
+
+// Every way to give `count` rows different numbers below `limit`.
+fn arrangements(count: Int, limit: Int) -> List<List<Int>> {
+  if count == 0 { return [[]] }
+  var longer = List<List<Int>>()
+  for shorter in arrangements(count - 1, limit) {
+    for number in 0..limit {
+      if not shorter.has(number) { longer.push(shorter + [number]) }
+    }
+  }
+
+  longer
+}
+
+// Row n starts with n in every cell, and moves to ids[n] and emails[n]. Returns the count of
+// writes.
+fn rearrange(ids: [Int], emails: [Int]) -> Int {
+  before = List.filled_by(ids.size, n => List.filled(3, Value.number(n)))
+  after = List.filled_by(ids.size, n => [ids[n], emails[n], n].map(number => Value.number(number)))
+  changes = List.filled_by(ids.size, n => Change.update(before[n], after[n]))
+
+  var people = table_of(before)
+  stored = people.rows()
+  writes = order_writes(people_columns, snapshot_of(stored), changes)
+  people.apply(writes)
+  saved = snapshot_of(people.rows())
+  expect stored.map(row => saved[row.id]) == after
+  writes.size
+}
+
+test "every rearrangement of two unique columns in four rows goes through" {
+  for ids in arrangements(4, 5) {
+    for emails in arrangements(4, 4) { expect rearrange(ids, emails) < 8 }
+  }
+}
+
+test "a long chain needs no extra write, and a long cycle just one" {
+  size = 2000
+  same = List.filled_by(size, n => n)
+  expect rearrange(same.map(n => n + 1), same) == size
+  expect rearrange(same.map(n => (n + 1) % size), same) == size + 1
+}
