@@ -1,20 +1,14 @@
 import ./fixtures {
-  add, ann, bo, cy, email_column, id_column, name_column, people_columns, person, set, table_of,
+  add, ann, bo, buffer_after, cy, email_column, id_column, name_column, person, set, table_of,
   update,
 }
-import ./legacy { OldBuffer, Table }
+import ./legacy { OldBuffer }
 import ./tables { Value, snapshot_of }
-
-fn Buffer.after(actions: [Action], people: Table) -> Buffer {
-  var buffer = Buffer.open(people_columns, snapshot_of(people.rows()))
-  for action in actions { buffer.perform(action, () => snapshot_of(people.rows())) }
-  buffer
-}
 
 test "an edit moves with its row when the grid is sorted" {
   by_name = Sorting { column: name_column }
   actions = [set(0, name_column, :text("Zed")), :sort(by_name), set(1, id_column, :number(2))]
-  expect Buffer.after(actions, table_of([ann, bo])).shown() == [
+  expect buffer_after(actions, table_of([ann, bo])).shown() == [
     ShownRow { values: bo, state: :unchanged },
     ShownRow { values: person(2, "ann@x", "Zed"), state: :edited },
   ]
@@ -22,7 +16,7 @@ test "an edit moves with its row when the grid is sorted" {
 
 test "a refresh follows an edited row to its new key, and not the row that took its old one" {
   var people = table_of([ann, bo])
-  var buffer = Buffer.after([set(0, name_column, :text("Anna"))], people)
+  var buffer = buffer_after([set(0, name_column, :text("Anna"))], people)
   people.apply([update(1, id_column, :number(9)), update(2, id_column, :number(1))])
   buffer.refresh(snapshot_of(people.rows()))
   expect buffer.shown() == [
@@ -34,7 +28,7 @@ test "a refresh follows an edited row to its new key, and not the row that took 
 test "a refresh brings in new rows, and drops those that are gone unless they have edits" {
   var people = table_of([ann, bo])
   di = person(4, "di@x", "Di")
-  var buffer = Buffer.after([set(0, name_column, :text("Anna")), add(di)], people)
+  var buffer = buffer_after([set(0, name_column, :text("Anna")), add(di)], people)
   people.apply([:delete(:number(1)), :delete(:number(2)), :insert(cy)])
   buffer.refresh(snapshot_of(people.rows()))
   expect buffer.shown() == [
@@ -46,15 +40,15 @@ test "a refresh brings in new rows, and drops those that are gone unless they ha
 
 test "a missing row takes no action, and a deleted one only a revert" {
   people = table_of([ann])
-  expect Buffer.after(
+  expect buffer_after(
     [each(set(1, name_column, :null), :delete(1), :revert(1))],
     people,
   ) fails :no_such_row
-  expect Buffer.after(
+  expect buffer_after(
     [:delete(0), each(set(0, name_column, :null), :delete(0))],
     people,
   ) fails :row_deleted
-  expect Buffer.after([:delete(0), :revert(0)], people) == Buffer.after([], people)
+  expect buffer_after([:delete(0), :revert(0)], people) == buffer_after([], people)
 }
 
 test "both buffers sort any values alike" (names: List<Value>, is_descending: Bool) {
@@ -62,5 +56,5 @@ test "both buffers sort any values alike" (names: List<Value>, is_descending: Bo
   sort = Action.sort(Sorting { column: name_column, is_descending })
   var old_buffer = OldBuffer.open(people)
   old_buffer.perform(sort, people)
-  expect Buffer.after([sort], people).shown() == old_buffer.shown()
+  expect buffer_after([sort], people).shown() == old_buffer.shown()
 }

@@ -1,7 +1,8 @@
 // The small table that most tests start from.
+import ./buffers { Buffer }
 import ./grids { Action }
 import ./legacy { Table }
-import ./tables { Assignment, Column, Columns, Value, Write }
+import ./tables { Assignment, Column, Columns, Value, Write, snapshot_of }
 
 pub const id_column = 0
 pub const email_column = 1
@@ -39,4 +40,10 @@ pub fn set(position: Size, column: Size, take value: Value) -> Action {
 
 pub fn add(values: [Value]) -> Action {
   :add(List.filled_by(values.size, column => Assignment { column, value: values[column] }))
+}
+
+pub fn buffer_after(actions: [Action], people: Table) -> Buffer {
+  var buffer = Buffer.open(people_columns, snapshot_of(people.rows()))
+  for action in actions { buffer.perform(action, () => snapshot_of(people.rows())) }
+  buffer
 }

@@ -1,0 +1,59 @@
+import ./fixtures {
+  add, ann, bo, buffer_after, contents, cy, email_column, id_column, name_column, person, set,
+  table_of, update,
+}
+
+test "a row that's added and then deleted produces no write, even with a key that's taken" {
+  var people = table_of([ann])
+  var buffer = buffer_after([add(each(ann, bo)), set(1, name_column, :null), :delete(1)], people)
+  expect save(edit buffer, edit people) == :writes([])
+  expect buffer.rows.size == 1
+}
+
+test "a second save has nothing left to write" {
+  var people = table_of([ann, bo])
+  var buffer = buffer_after([set(0, id_column, :number(2)), :delete(1), add(cy)], people)
+  expect save(edit buffer, edit people)
+    == :writes([:delete(:number(2)), update(1, id_column, :number(2)), :insert(cy)])
+  expect save(edit buffer, edit people) == :writes([])
+}
+
+test "of two users who edit one cell, the second gets a conflict and writes nothing" {
+  var people = table_of([ann, bo])
+  var first = buffer_after([set(0, name_column, :text("First"))], people)
+  typed = Value.text(each("Second", "First"))
+  var second = buffer_after([set(0, name_column, typed), :delete(1), add(cy)], people)
+  expect save(edit first, edit people) is :writes(_)
+  expect save(edit second, edit people) == :conflicts([
+    :interference(:cell_changed(:number(1), name_column, :text("Ann"), :text("First"))),
+  ])
+  expect contents(people) == [person(1, "ann@x", "First"), bo]
+}
+
+test "two users who edit different cells of one row both save, even if one changes its key" {
+  var people = table_of([ann])
+  var first = buffer_after([set(0, id_column, :number(9))], people)
+  var second = buffer_after([set(0, name_column, :text("Anna"))], people)
+  expect save(edit first, edit people) is :writes(_)
+  expect save(edit second, edit people) == :writes([update(9, name_column, :text("Anna"))])
+}
+
+test "an edit doesn't pass to an identical row that replaced its own" {
+  var people = table_of([ann])
+  var buffer = buffer_after([set(0, name_column, :text("Anna"))], people)
+  people.apply([:delete(:number(1)), :insert(ann)])
+  expect save(edit buffer, edit people) == :conflicts([:interference(:row_deleted(:number(1)))])
+}
+
+test "each duplicate and null key is reported once, including a clash with a row not yet seen" {
+  var people = table_of([ann])
+  actions = [set(0, email_column, :text("bo@x")), add(cy), add(cy), add(cy), :add([])]
+  var buffer = buffer_after(actions, people)
+  people.apply([:insert(bo)])
+  expect save(edit buffer, edit people) == :conflicts([
+    :duplicate(Slot { column: email_column, value: :text("bo@x") }),
+    :duplicate(Slot { column: id_column, value: :number(3) }),
+    :duplicate(Slot { column: email_column, value: :text("cy@x") }),
+    :null_key([:null, :null, :null]),
+  ])
+}
