@@ -1,0 +1,82 @@
+import ./fixtures { ann, name_column, people_columns, set, update }
+
+const sample = """
+  -- Every kind of line.
+  columns id email name
+  unique email
+  row 1 ann@x "Ann"  -- Quotes are optional here.
+
+  set #1 name = "A -- \\"B\\""
+  add
+  delete #2
+  revert #1
+  sort name desc
+  refresh
+  other insert name=Bo id=-2
+  other update id=1 set name=null
+  other delete id="1"
+  show
+  save
+  """
+
+test "every kind of line is read" {
+  session = parse(each(sample, "\u{feff}" + sample.replace("\n", "\r\n")))
+  expect session.columns == people_columns
+  expect session.rows == [StartingRow { line: 4, values: ann }]
+  expect session.steps[0].line == 6
+  expect session.steps.map(step => step.command) == [
+    :action(set(0, name_column, :text(`A -- "B"`))),
+    :action(:add([])),
+    :action(:delete(1)),
+    :action(:revert(0)),
+    :action(:sort(Sorting { column: name_column, is_descending: true })),
+    :action(:refresh),
+    :other(:insert([:number(-2), :null, :text("Bo")])),
+    :other(update(1, name_column, :null)),
+    :other(:delete(:text("1"))),
+    :show,
+    :save,
+  ]
+}
+
+expect parse(each("", "save")) fails Mistake { line: 1, .. }
+
+expect parse(each("columns", "columns a a", "columns a=b", "columns \x1b")) fails Mistake {
+  line: 1,
+  ..,
+}
+
+fn mistake_in(lines: Str) -> Text {
+  _ = parse("columns id name\n{lines}") catch e { return "{e.line}: {e.message}" }
+  "none"
+}
+
+test mistake_in {
+  "columns id"                  => "2: a session has only one table"
+  "save\nrow 1 Ann"             => "3: row has to come before the first step"
+  "unique"                      => "2: expected a column's name"
+  "row 1"                       => "2: expected 2 values, but found 1"
+  "row 9223372036854775808 Ann" => "2: 9223372036854775808 doesn't fit in 64 bits, so quote it as text"
+  "row -9223372036854775808 -"  => "none"
+  `row 1 "Ann\"`                => "2: quoted text has to be a JSON string"
+  "commit"                      => `2: "commit" isn't a step`
+  "save now"                    => "2: expected the end of the line"
+  "delete 1"                    => "2: expected a row of the grid, such as #1"
+  "delete #0"                   => "2: expected a row of the grid, such as #1"
+  "set #1 age=3"                => `2: there's no column "age"`
+  "set #1 name"                 => "2: expected = after name"
+  "set #1 name="                => "2: expected a value"
+  "add name= id=1"              => "2: expected a column's name"
+  "add id=1 id=2"               => "2: id is named twice"
+  "sort id down"                => "2: expected asc or desc"
+  "other save"                  => "2: expected insert, update or delete"
+  "other delete name=Ann"       => "2: expected the key, which is id"
+  "other update id=1 set"       => "2: expected set COLUMN=VALUE"
+}
+
+test "a damaged session is read or refused, without a panic" (position: u16, new_byte: u8?) {
+  var bytes = copy sample.bytes
+  index = Int(position) % bytes.size
+  if new_byte is some(byte) { bytes[index] = byte } else { bytes.truncate(index) }
+  _ = parse(bytes.utf8_lossy()) catch e { expect e.line >= 1 }
+}
