@@ -60,7 +60,16 @@ func (b *Buffer) Rows() []GridRow {
 	return rows
 }
 
-// Set logs an update of one cell. Positions count from 0.
+// KeyAt returns the key that the grid shows at a position. Positions count from 0.
+func (b *Buffer) KeyAt(position int) (Value, error) {
+	row, err := b.row(position)
+	if err != nil {
+		return Value{}, err
+	}
+	return row.Values[keyColumn], nil
+}
+
+// Set logs an update of one cell.
 func (b *Buffer) Set(position int, assignment Assignment) error {
 	row, err := b.liveRow(position)
 	if err != nil {

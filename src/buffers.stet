@@ -2,7 +2,7 @@
 // position nor its key is needed to find them again.
 import ./grids { Action, Position, Rejection, ShownRow, Sorting }
 import ./rows { Row, has_same_edits }
-import ./tables { Assignment, Columns, Snapshot, key_column, sorts_before }
+import ./tables { Assignment, Columns, Snapshot, Value, key_column, sorts_before }
 
 pub type Buffer {
   pub readonly columns: Columns,
@@ -17,6 +17,11 @@ pub fn Buffer.open(take columns: Columns, snapshot: Snapshot) -> Buffer {
 }
 
 pub fn Buffer.shown(self) -> List<ShownRow> { @rows.map(row => row.shown()) }
+
+pub fn Buffer.key_at(self, position: Position) -> Value {
+  row = @rows.get(position) else fail Rejection.no_such_row
+  row.key()
+}
 
 // Only a refresh calls `read_table`.
 pub fn Buffer.perform(edit self, action: Action, read_table: fn() -> Snapshot) {
@@ -64,9 +69,7 @@ fn Buffer.sort(edit self, sorting: Sorting) {
 fn comes_before(a: Row, b: Row, sorting: Sorting) -> Bool {
   first = a.cells[sorting.column].shown()
   second = b.cells[sorting.column].shown()
-  if first == second {
-    return sorts_before(a.cells[key_column].shown(), b.cells[key_column].shown())
-  }
+  if first == second { return sorts_before(a.key(), b.key()) }
 
   if sorting.is_descending { sorts_before(second, first) } else { sorts_before(first, second) }
 }

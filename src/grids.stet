@@ -19,5 +19,12 @@ pub type Action =
   | sort(sorting: Sorting)
   | refresh
 
+pub fn Action.position(self) -> Position? {
+  match self {
+    :set(position, _) | :delete(position) | :revert(position) => position
+    :add(_) | :sort(_) | :refresh => none
+  }
+}
+
 // Why a grid can't take an action.
 pub type Rejection = no_such_row | row_deleted

@@ -42,6 +42,11 @@ func (o *OldBuffer) Shown() []ShownRow {
 	})
 }
 
+func (o *OldBuffer) KeyAt(position Int) (Value, error) {
+	key, err := o.inner.KeyAt(position)
+	return fromValue(key), fromError(err)
+}
+
 func (o *OldBuffer) Perform(action Action, source *Table) error {
 	var err error
 	switch action := action.(type) {

@@ -1,5 +1,5 @@
 // The older console, which is the Go package in console/. legacy.go answers the port.
-import ./grids { Action, Rejection, ShownRow }
+import ./grids { Action, Position, Rejection, ShownRow }
 import ./tables { Columns, StoredRow, Value, Write }
 
 pub foreign type Table
@@ -23,6 +23,7 @@ pub port Legacy {
 
   OldBuffer.open(source: Table) -> OldBuffer
   OldBuffer.shown(self) readonly -> List<ShownRow>
+  OldBuffer.key_at(self, position: Position) readonly -> Value fails Rejection
   OldBuffer.perform(edit self, action: Action, source: Table) fails Rejection
 
   // Returns the writes that `save` would run.

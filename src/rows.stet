@@ -50,6 +50,8 @@ fn Row.state(self) -> RowState {
   if @has_edits() { :edited } else { :unchanged }
 }
 
+pub fn Row.key(self) -> Value { @cells[key_column].shown() }
+
 pub fn Row.shown(self) -> ShownRow {
   ShownRow { values: @cells.map(cell => cell.shown()), state: @state() }
 }
