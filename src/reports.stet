@@ -1,0 +1,182 @@
+// Puts a comparison into words. Values are written as a session file would give them.
+import json
+import unicode
+import ./comparing { Comparison, Difference, Event, Obstacle, OldSave, Side }
+import ./grids { ShownRow }
+import ./legacy { Violation }
+import ./saving { Conflict, Plan }
+import ./tables { Column, Value, Write, key_column }
+
+pub fn render(columns: [Column], comparison: Comparison) -> Text {
+  var report = Report { columns }
+  for (line, event) in comparison.events { report.add_event(line, event) }
+  report.add_differences(comparison.differences)
+  report.text
+}
+
+type Report { columns: [Column], text: Text = "" }
+
+fn Report.add(edit self, depth: Size, line: Str) { @text.add("{"  ".repeat(depth)}{line}\n") }
+
+table side_name(side: Side) -> Str {
+  :old_side => "old"
+  :new_side => "new"
+}
+
+fn Report.add_event(edit self, line: Int, event: Event) {
+  match event {
+    :saved(old_save, new_plan) => {
+      @add(0, "line {line}: save")
+      @add_old_save(old_save)
+      @add_new_plan(new_plan)
+    }
+    :shown(old_rows, new_rows) => {
+      @add(0, "line {line}: show")
+      @add_grid(:old_side, old_rows)
+      @add_grid(:new_side, new_rows)
+    }
+    :keys_differ(position, old_key, new_key) => {
+      keys = "{key_text(@columns, old_key)} in the old grid, but {key_text(@columns, new_key)}"
+      @add(0, "line {line}: #{position + 1} is {keys} in the new")
+    }
+    :skipped(side, obstacle) => {
+      reason = obstacle_text(@columns, obstacle)
+      @add(0, "line {line}: skipped on the {side_name(side)} side: {reason}")
+    }
+  }
+}
+
+fn Report.add_old_save(edit self, old_save: OldSave) {
+  refusal = old_save.refusal else return @add_saved(:old_side, old_save.writes)
+  @add(1, "old: refused, nothing written")
+  for index, write in old_save.writes {
+    remark = if index == refusal.index {
+      "  <- {violation_text(@columns, refusal.violation)}"
+    } else {
+      ""
+    }
+
+    @add(2, write_text(@columns, write) + remark)
+  }
+}
+
+fn Report.add_new_plan(edit self, plan: Plan) {
+  match plan {
+    :writes(writes) => @add_saved(:new_side, writes)
+    :conflicts(conflicts) => {
+      @add(1, "new: {conflicts.size.with_noun("conflict", "conflicts")}, nothing written")
+      for conflict in conflicts { @add(2, conflict_text(@columns, conflict)) }
+    }
+  }
+}
+
+fn Report.add_saved(edit self, side: Side, writes: [Write]) {
+  @add(1, "{side_name(side)}: saved with {writes.size.with_noun("write", "writes")}")
+  for write in writes { @add(2, write_text(@columns, write)) }
+}
+
+fn Report.add_grid(edit self, side: Side, rows: [ShownRow]) {
+  var lines: List<List<Text>> = [["{side_name(side)}:"] + @columns.map(column => column.name)]
+  for position, row in rows {
+    var cells: List<Text> = ["#{position + 1}"] + row.values.map(value_text)
+    if row.state is not :unchanged { cells.push("({row.state.name})") }
+    lines.push(cells)
+  }
+
+  for line in unicode.format_table(lines, [:right]).lines() { @add(1, line) }
+}
+
+fn Report.add_differences(edit self, differences: [Difference]) {
+  if differences.is_empty() { return @add(0, "final rows are the same") }
+  @add(0, differences.size.with_noun("final row differs", "final rows differ"))
+  for difference in differences {
+    @add_final_row(:old_side, difference.key, difference.old_row)
+    @add_final_row(:new_side, difference.key, difference.new_row)
+  }
+}
+
+fn Report.add_final_row(edit self, side: Side, key: Value, row: List<Value>?) {
+  text = if row is some(values) {
+    row_text(@columns, values)
+  } else {
+    "no row has {key_text(@columns, key)}"
+  }
+
+  @add(1, "{side_name(side)}: {text}")
+}
+
+fn write_text(columns: [Column], write: Write) -> Text {
+  match write {
+    :insert(values) => "insert {row_text(columns, values)}"
+    :update(key, assignments) => {
+      cells = assignments.map(cell => cell_text(columns[cell.column], cell.value))
+      "update {key_text(columns, key)} set {cells.join(" ")}"
+    }
+    :delete(key) => "delete {key_text(columns, key)}"
+  }
+}
+
+fn conflict_text(columns: [Column], conflict: Conflict) -> Text {
+  match conflict {
+    :interference(:cell_changed(key, column, seen, theirs)) => {
+      change = "{columns[column].name} from {value_text(seen)} to {value_text(theirs)}"
+      "{key_text(columns, key)}: someone else changed {change}"
+    }
+    :interference(:row_deleted(key)) => "{key_text(columns, key)}: someone else deleted the row"
+    :duplicate(slot) => "more than one row would have {cell_text(columns[slot.column], slot.value)}"
+    :null_key(row) => "a row would have no key: {row_text(columns, row)}"
+  }
+}
+
+pub fn obstacle_text(columns: [Column], obstacle: Obstacle) -> Text {
+  match obstacle {
+    :grid(:no_such_row) => "the grid has no such row"
+    :grid(:row_deleted) => "that row is deleted"
+    :constraint(violation) => violation_text(columns, violation)
+  }
+}
+
+fn violation_text(columns: [Column], violation: Violation) -> Text {
+  match violation {
+    :no_row(key) => "no row has {key_text(columns, key)}"
+    :null_key => "{columns[key_column].name} can't be null"
+    :duplicate(column, value) => "another row has {cell_text(columns[column], value)}"
+  }
+}
+
+fn row_text(columns: [Column], values: [Value]) -> Text {
+  List.filled_by(values.size, column => cell_text(columns[column], values[column])).join(" ")
+}
+
+fn key_text(columns: [Column], key: Value) -> Text { cell_text(columns[key_column], key) }
+
+fn cell_text(column: Column, value: Value) -> Text { "{column.name}={value_text(value)}" }
+
+fn value_text(value: Value) -> Text {
+  match value {
+    :null => "null"
+    :number(number) => "{number}"
+    :text(text) => quote(text)
+  }
+}
+
+// JSON leaves some characters as they are that a terminal would act on, so those are escaped too.
+fn quote(text: Str) -> Text {
+  var quoted = ""
+  for char in json.quote(text).chars {
+    if char.is_unsafe_to_print() {
+      quoted.add(json_escape(Int(char)))
+    } else {
+      quoted.push_char(char)
+    }
+  }
+
+  quoted
+}
+
+// A character that doesn't fit in four hex digits is written as a surrogate pair.
+fn json_escape(code: Int) -> Text {
+  if code <= 0xffff { return "\\u{code.hex(4)}" }
+  offset = code - 0x10000
+  json_escape(0xd800 + offset / 0x400) + json_escape(0xdc00 + offset % 0x400)
+}

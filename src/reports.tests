@@ -1,0 +1,64 @@
+import ./sessions
+
+fn report_on(steps: [Str]) -> List<Text> {
+  session = sessions.parse("columns id name\nrow 1 Ann\nrow 2 Bo\n" + steps.join("\n"))
+  render(session.columns, comparing.compare(session)).lines().map(line => copy line)
+}
+
+test "each kind of conflict is put into words" {
+  steps = [
+    "set #1 name=A",
+    "set #2 name=B",
+    "add",
+    "add id=1",
+    "other update id=1 set name=null",
+    "other delete id=2",
+    "save",
+  ]
+  expect report_on(steps) == [
+    `line 10: save`,
+    `  old: refused, nothing written`,
+    `    update id=1 set name="A"`,
+    `    update id=2 set name="B"  <- no row has id=2`,
+    `    insert id=null name=null`,
+    `    insert id=1 name=null`,
+    `  new: 4 conflicts, nothing written`,
+    `    id=1: someone else changed name from "Ann" to null`,
+    `    id=2: someone else deleted the row`,
+    `    a row would have no key: id=null name=null`,
+    `    more than one row would have id=1`,
+    `final rows are the same`,
+  ]
+}
+
+test "grids and tables that have drifted apart are shown" {
+  expect report_on(["set #1 id=null", "delete #1", "save", "show", "revert #1", "delete #2"]) == [
+    `line 6: save`,
+    `  old: refused, nothing written`,
+    `    update id=1 set id=null  <- id can't be null`,
+    `    delete id=null`,
+    `  new: saved with 1 write`,
+    `    delete id=1`,
+    `line 7: show`,
+    `  old:  id    name`,
+    `    #1  null  "Ann"  (deleted)`,
+    `    #2  2     "Bo"`,
+    `  new:  id  name`,
+    `    #1  2   "Bo"`,
+    `line 8: #1 is id=null in the old grid, but id=2 in the new`,
+    `line 9: skipped on the new side: the grid has no such row`,
+    `1 final row differs`,
+    `  old: id=1 name="Ann"`,
+    `  new: no row has id=1`,
+  ]
+}
+
+expect quote("é\x1b\u{9b}\u{202e}") == `"é\u001b\u009b\u202e"`
+expect quote("\u{10fe80}") == `"\udbff\ude80"`
+
+test "a printed write reads back the same" (key: Value, name: Value) {
+  columns = sessions.parse("columns id name").columns
+  write = Write.insert([key, name])
+  session = sessions.parse("columns id name\nother {write_text(columns, write)}")
+  expect session.steps[0].command == :other(write)
+}
