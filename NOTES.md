@@ -14,3 +14,13 @@
 5. If the rows that I want have unique keys, my save goes through, in whatever order I typed them.
 6. A save happens whole or not at all, and one that doesn't happen loses none of my edits.
 7. Every row that differs between the two final tables is reported, and no other.
+ 
+## Other rules
+- Editing a row that someone else has deleted is a conflict, even if they've added an identical one. Deleting it is no conflict, and no write.
+- A save that would leave a duplicate in a unique column, or a null key, reports a conflict too.
+- The grid starts in the order of its keys. A sort, a refresh and a save that goes through each apply the latest sort, with ties in the order of their keys. Nothing else moves a row.
+- Null sorts first, then numbers, and then text by its bytes. The number 1 and the text "1" are different values.
+- A deleted row takes no action but a revert. Reverting an added row deletes it, and any other row goes back to what the grid last read.
+- Each side counts `#N` in its own grid. If the two rows there show different keys, the report says so.
+- A step that only one side can carry out is skipped on the other, and reported. One that neither can is a mistake, and that session prints no report.
+- Edits that are still pending when a session ends aren't saved. Final rows are matched by key.
