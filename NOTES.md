@@ -14,7 +14,7 @@
 5. If the rows that I want have unique keys, my save goes through, in whatever order I typed them.
 6. A save happens whole or not at all, and one that doesn't happen loses none of my edits.
 7. Every row that differs between the two final tables is reported, and no other.
- 
+
 ## Other rules
 - Editing a row that someone else has deleted is a conflict, even if they've added an identical one. Deleting it is no conflict, and no write.
 - A save that would leave a duplicate in a unique column, or a null key, reports a conflict too.

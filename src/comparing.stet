@@ -148,10 +148,6 @@ fn differences_between(old_rows: RowsByKey, new_rows: RowsByKey) -> List<Differe
   }
 
   keys.retain(key => old_rows.get(key) != new_rows.get(key))
-  prove every key: Value {
-    if old_rows.get(key) != new_rows.get(key) { keys.has(key) }
-  }
-
   keys.sort_with(sorts_before)
   prove every key: Value {
     if old_rows.get(key) != new_rows.get(key) { keys.has(key) }
