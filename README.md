@@ -84,7 +84,7 @@ These are proved of the new buffer, for calls that don't panic.
 
 - Turning changes into ordered writes, and finding duplicate or null keys. The Go table also checks
   each write as it runs, and the command panics if it refuses one of the new buffer's.
-- Whole sessions, including what the grid shows after each step. Random ones are compared with a
-  plain model.
+- The code that joins the proved parts: passing each step to its row, and reading the tables for a
+  save or the final comparison. Random sessions are compared with a plain model after every step.
 - All of the Go code, including its rollback and its hidden ids.
 - The order of a sort, reading sessions and printing reports.

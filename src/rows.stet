@@ -62,6 +62,8 @@ pub fn Row.set(edit self, column: Size, value: Value) {
   require column < @cells.size
 
   claim @cells[column].shown() == value and @cells[column].seen == old @cells[column].seen
+  claim @cells[column].typed == value
+    or (@cells[column].typed is none and value == @cells[column].seen)
   claim @id == old @id and @is_deleted == old @is_deleted and @cells.size == old @cells.size
   claim every other, cell in @cells { other == column or cell == (old @cells)[other] }
 
