@@ -18,9 +18,10 @@ const (
 
 // GridRow is a row as the grid shows it. A deleted row stays in the grid until the next save.
 type GridRow struct {
-	Values []Value
-	State  State
-	loaded []Value // What was read from the table, or nil for a row that the user added.
+	Values  []Value
+	State   State
+	loaded  []Value // What was read from the table, or nil for a row that the user added.
+	entries []int   // The indexes of the row's statements in the log.
 }
 
 var (
@@ -34,14 +35,9 @@ var (
 type Buffer struct {
 	width      int
 	rows       []*GridRow
-	log        []logEntry
+	log        []Statement // A statement that was reverted is nil.
 	sortColumn int
 	descending bool
-}
-
-type logEntry struct {
-	row       *GridRow
-	statement Statement
 }
 
 // NewBuffer shows a table's rows in the order of their keys.
@@ -110,7 +106,9 @@ func (b *Buffer) Revert(position int) error {
 	if err != nil {
 		return err
 	}
-	b.log = slices.DeleteFunc(b.log, func(entry logEntry) bool { return entry.row == row })
+	for _, entry := range row.entries {
+		b.log[entry] = nil
+	}
 	if row.loaded == nil {
 		row.State = Deleted
 	} else {
@@ -151,11 +149,7 @@ func (b *Buffer) Refresh(t *Table) {
 
 // Pending returns the statements that Save would run.
 func (b *Buffer) Pending() []Statement {
-	statements := make([]Statement, len(b.log))
-	for i, entry := range b.log {
-		statements[i] = entry.statement
-	}
-	return statements
+	return slices.DeleteFunc(slices.Clone(b.log), func(s Statement) bool { return s == nil })
 }
 
 // Save replays the log as one transaction, and reloads the grid. If that fails, the log is kept.
@@ -173,7 +167,8 @@ func loadedRow(values []Value) *GridRow {
 }
 
 func (b *Buffer) record(row *GridRow, statement Statement) {
-	b.log = append(b.log, logEntry{row, statement})
+	row.entries = append(row.entries, len(b.log))
+	b.log = append(b.log, statement)
 }
 
 func (b *Buffer) row(position int) (*GridRow, error) {
