@@ -4,19 +4,17 @@
 // tag, in a last column that nobody edits.
 import random
 import ./buffers { Buffer }
-import ./fixtures { add, contents, people_columns, set, update }
+import ./fixtures { add, contents, people_columns, set }
 import ./grids { Action, Sorting }
 import ./legacy { Table }
 import ./saving { save }
-import ./tables { Column, Columns, Value, Write, snapshot_of }
-
-const tag_column = 3
-const columns: Columns = people_columns + [Column { name: "tag", is_unique: false }]
+import ./tables { Assignment, Column, Columns, Value, Write, snapshot_of }
 
 type Tag = Value
 type Rows = Map<Tag, List<Value>>
 
-fn by_tag(rows: [List<Value>]) -> Rows { Map.of(rows, row => (row[tag_column], row)) }
+fn tag_of(row: [Value]) -> Tag { row[row.size - 1] }
+fn by_tag(rows: [List<Value>]) -> Rows { Map.of(rows, row => (tag_of(row), row)) }
 
 type Model {
   loaded: Rows,
@@ -69,26 +67,54 @@ fn Model.laid_over(self, take rows: Rows) -> Rows {
   rows.filter((tag, _) => not @deleted.has(tag))
 }
 
-fn Model.can_save(self, stored: Rows) -> Bool {
+fn Model.can_save(self, columns: Columns, stored: Rows) -> Bool {
   for (tag, column), value in @seen {
     is_safe = if stored.has(tag) { stored[tag][column] == value } else { @deleted.has(tag) }
     if not is_safe { return false }
   }
 
   rows = @laid_over(stored).values()
-  rows.all(row => row[0] is not :null and rows.count(other => other[0] == row[0]) == 1)
-    and rows.all(row => row[1] is :null or rows.count(other => other[1] == row[1]) == 1)
+  for at, column in columns {
+    values = rows.map(row => row[at]).filter(value => value is not :null)
+    if column.is_unique and Set.of(values).size < values.size { return false }
+  }
+
+  rows.all(row => row[0] is not :null)
 }
 
-type Trial { rng: random.Rng, people: Table, buffer: Buffer, model: Model }
-
-// There are few values, so that rows often want the same one.
-fn any_value(edit rng: random.Rng) -> Value {
-  if rng.below(12) == 0 { :null } else { :number(rng.below(5)) }
+type Trial {
+  rng: random.Rng,
+  columns: Columns,
+  values: List<Value>,  // There are few, so that rows often want the same one.
+  people: Table,
+  buffer: Buffer,
+  model: Model,
 }
 
-fn any_row(edit rng: random.Rng, step: Int) -> List<Value> {
-  [any_value(edit rng), any_value(edit rng), any_value(edit rng), :text("step {step}")]
+// The table starts with one row fewer than there are values, so each column has one to spare.
+fn Trial.start(take rng: random.Rng, editable: [Column], values: [Value]) -> Trial {
+  columns: Columns = editable + [Column { name: "tag", is_unique: false }]
+  var rows = List.filled_by(values.size - 1, n => List.filled(columns.size, Value.number(n)))
+  var shuffled = copy values
+  for column in 0..editable.size {
+    rng.shuffle(edit shuffled)
+    for n, edit row in rows { row[column] = shuffled[n] }
+  }
+
+  var people = Table.create(columns)
+  people.apply(rows.map(row => Write.insert(row)))
+  buffer = Buffer.open(columns, snapshot_of(people.rows()))
+  Trial { rng, columns, values, people, buffer, model: Model { loaded: by_tag(rows) } }
+}
+
+fn Trial.any_column(edit self) -> Size { @rng.below(@columns.size - 1) }
+
+fn Trial.any_value(edit self) -> Value {
+  if @rng.below(12) == 0 { :null } else { @values[@rng.below(@values.size)] }
+}
+
+fn Trial.any_row(edit self, step: Int) -> List<Value> {
+  List.filled_by(@columns.size - 1, _ => @any_value()) + [Value.text("step {step}")]
 }
 
 fn Trial.perform(edit self, action: Action) {
@@ -100,24 +126,24 @@ fn Trial.set(edit self, position: Size, column: Size, value: Value) {
   row = @buffer.shown()[position]
   if row.state is :deleted { return }
   @perform(set(position, column, value))
-  @model.set(row.values[tag_column], column, value)
+  @model.set(tag_of(row.values), column, value)
 }
 
 fn Trial.edit_any_row(edit self) {
   shown = @buffer.shown()
   if shown.is_empty() { return }
   position = @rng.below(shown.size)
-  column = @rng.below(tag_column)
+  column = @any_column()
   match @rng.below(8) {
     0 if shown[position].state is not :deleted => {
       @perform(:delete(position))
-      @model.delete(shown[position].values[tag_column])
+      @model.delete(tag_of(shown[position].values))
     }
     0..=2 => {
       @perform(:revert(position))
-      @model.revert(shown[position].values[tag_column])
+      @model.revert(tag_of(shown[position].values))
     }
-    3 | 4 => @set(position, column, any_value(edit @rng))
+    3 | 4 => @set(position, column, @any_value())
     else => {
       partner = @rng.below(shown.size)
       @set(position, column, shown[partner].values[column])
@@ -128,9 +154,9 @@ fn Trial.edit_any_row(edit self) {
 
 fn Trial.let_someone_else_write(edit self, step: Int) {
   write: Write = match @rng.below(6) {
-    0 => :delete(any_value(edit @rng))
-    1 => :insert(any_row(edit @rng, step))
-    else => update(@rng.below(5), @rng.below(tag_column), any_value(edit @rng))
+    0 => :delete(@any_value())
+    1 => :insert(@any_row(step))
+    else => :update(@any_value(), [Assignment { column: @any_column(), value: @any_value() }])
   }
 
   @people.apply([write]) catch _ {}  // A write that the table refuses just doesn't happen.
@@ -140,7 +166,7 @@ fn Trial.check_save(edit self) {
   before = by_tag(contents(@people))
   plan = save(edit @buffer, edit @people)
   after = by_tag(contents(@people))
-  if @model.can_save(before) {
+  if @model.can_save(@columns, before) {
     expect plan is :writes(_) and after == @model.laid_over(before)
     expect (plan == :writes([])) == (after == before)
     @model = Model { loaded: after }
@@ -152,11 +178,14 @@ fn Trial.check_save(edit self) {
 fn Trial.take_step(edit self, step: Int) {
   match @rng.below(16) {
     0 => {
-      row = any_row(edit @rng, step)
+      row = @any_row(step)
       @perform(add(row))
-      @model.added[row[tag_column]] = row
+      @model.added[tag_of(row)] = row
     }
-    1 => @perform(:sort(Sorting { column: @rng.below(4), is_descending: @rng.below(2) == 0 }))
+    1 => {
+      column = @rng.below(@columns.size)
+      @perform(:sort(Sorting { column, is_descending: @rng.below(2) == 0 }))
+    }
     2 | 3 => {
       @perform(:refresh)
       @model.refresh(by_tag(contents(@people)))
@@ -172,12 +201,22 @@ fn Trial.take_step(edit self, step: Int) {
 }
 
 test "the grid and every save agree with a plain model" (seed: u32) {
+  numbers = List.filled_by(5, n => Value.number(n))
   for session in 0..10 {
-    var people = Table.create(columns)
-    people.apply(List.filled_by(4, n => Write.insert(List.filled(4, Value.number(n)))))
-    buffer = Buffer.open(columns, snapshot_of(people.rows()))
-    model = Model { loaded: by_tag(contents(people)) }
-    var trial = Trial { rng: random.new(Int(seed) * 10 + session), people, buffer, model }
+    var trial = Trial.start(random.new(Int(seed) * 10 + session), people_columns, numbers)
+    for step in 0..60 { trial.take_step(step) }
+  }
+}
+
+test "they agree whichever columns are unique, and on text that looks temporary" (seed: u32) {
+  values: List<Value> = [:number(1), :text("1"), :text(""), :text("~1"), :text("~2")]
+  for session in 0..10 {
+    var rng = random.new(Int(seed) * 10 + session)
+    columns = List.filled_by(1 + rng.below(5), at => {
+      Column { name: "column {at}", is_unique: at == 0 or rng.below(3) > 0 }
+    })
+
+    var trial = Trial.start(rng, columns, values)
     for step in 0..60 { trial.take_step(step) }
   }
 }

@@ -2,6 +2,7 @@ import ./fixtures {
   add, ann, bo, buffer_after, contents, cy, email_column, id_column, name_column, person, set,
   table_of, update,
 }
+import ./grids { Action }
 
 test "a row that's added and then deleted produces no write, even with a key that's taken" {
   var people = table_of([ann])
@@ -56,4 +57,20 @@ test "each duplicate and null key is reported once, including a clash with a row
     :duplicate(Slot { column: email_column, value: :text("cy@x") }),
     :null_key([:null, :null, :null]),
   ])
+}
+
+test "two rows swap emails while a third has, or is about to have, the first temporary value" {
+  tilde = person(3, "~1", "Cy")
+  cases: List<(List<List<Value>>, Action)> = [
+    ([ann, bo, tilde], :refresh),
+    ([ann, bo, cy], set(2, email_column, :text("~1"))),
+    ([ann, bo], add(tilde)),
+  ]
+  (start, third) = each(cases)
+  var people = table_of(start)
+  actions = [set(0, email_column, :text("bo@x")), set(1, email_column, :text("ann@x")), third]
+  var buffer = buffer_after(actions, people)
+  expect save(edit buffer, edit people) is :writes(writes)
+    and writes[0] == update(1, email_column, :text("~2"))
+  expect contents(people) == [person(1, "bo@x", "Ann"), person(2, "ann@x", "Bo"), tilde]
 }
