@@ -7,7 +7,8 @@ import ./buffers { Buffer }
 import ./fixtures { add, contents, people_columns, set }
 import ./grids { Action, Sorting }
 import ./legacy { Table }
-import ./saving { save }
+import ./ordering { Slot }
+import ./saving { Conflict, save }
 import ./tables { Assignment, Column, Columns, Value, Write, snapshot_of }
 
 type Tag = Value
@@ -67,19 +68,36 @@ fn Model.laid_over(self, take rows: Rows) -> Rows {
   rows.filter((tag, _) => not @deleted.has(tag))
 }
 
-fn Model.can_save(self, columns: Columns, stored: Rows) -> Bool {
+fn Model.interference(self, stored: Rows) -> List<Conflict> {
+  var found = List<Conflict>()
   for (tag, column), value in @seen {
-    is_safe = if stored.has(tag) { stored[tag][column] == value } else { @deleted.has(tag) }
-    if not is_safe { return false }
+    if stored.get(tag) is some(row) and row[column] != value {
+      found.push(:interference(:cell_changed(row[0], column, value, row[column])))
+    }
   }
 
-  rows = @laid_over(stored).values()
-  for at, column in columns {
-    values = rows.map(row => row[at]).filter(value => value is not :null)
-    if column.is_unique and Set.of(values).size < values.size { return false }
+  for tag in Set.of(@seen.keys().map(cell => cell.0)) {
+    if not stored.has(tag) and not @deleted.has(tag) {
+      found.push(:interference(:row_deleted(@loaded[tag][0])))
+    }
   }
 
-  rows.all(row => row[0] is not :null)
+  found
+}
+
+fn faults_in(rows: [List<Value>], columns: Columns) -> List<Conflict> {
+  var found = List<Conflict>()
+  for row in rows {
+    if row[0] is :null { found.push(:null_key(row)) }
+    for column, value in row {
+      is_shared = value is not :null and rows.count(other => other[column] == value) > 1
+      if is_shared and columns[column].is_unique {
+        found.push_unique(:duplicate(Slot { column, value }))
+      }
+    }
+  }
+
+  found
 }
 
 type Trial {
@@ -162,16 +180,22 @@ fn Trial.let_someone_else_write(edit self, step: Int) {
   @people.apply([write]) catch _ {}  // A write that the table refuses just doesn't happen.
 }
 
+fn counted(conflicts: [Conflict]) -> Map<Conflict, Int> {
+  Map.of(conflicts, conflict => (conflict, conflicts.count(other => other == conflict)))
+}
+
 fn Trial.check_save(edit self) {
   before = by_tag(contents(@people))
   plan = save(edit @buffer, edit @people)
   after = by_tag(contents(@people))
-  if @model.can_save(@columns, before) {
+  expected = @model.interference(before) + faults_in(@model.laid_over(before).values(), @columns)
+  if expected.is_empty() {
     expect plan is :writes(_) and after == @model.laid_over(before)
     expect (plan == :writes([])) == (after == before)
     @model = Model { loaded: after }
   } else {
-    expect plan is :conflicts(_) and after == before
+    expect after == before
+    expect plan is :conflicts(found) and counted(found) == counted(expected)
   }
 }
 

@@ -129,8 +129,27 @@ pub spec fn is_overtaken(row: Row, snapshot: Snapshot) -> Bool {
   }
 }
 
+// One report for each such cell, from left to right, or one for the row if it's gone.
+pub spec fn interference_with(row: Row, snapshot: Snapshot) -> [Interference] {
+  id = row.id else return []
+  stored = snapshot.get(id) else {
+    key = row.cells.get(key_column)?.latest else :null
+    return if is_overtaken(row, snapshot) { [:row_deleted(key)] } else { [] }
+  }
+
+  range_list(0, row.cells.size).flat_map(column => interference_at(row, stored, column))
+}
+
+spec fn interference_at(row: Row, stored: [Value], column: Int) -> [Interference] {
+  cell = row.cells.get(column) else return []
+  theirs = stored.get(column) else return []
+  if (not row.is_deleted and cell.typed is none) or theirs == cell.seen { return [] }
+  [:cell_changed(stored[key_column], column, cell.seen, theirs)]
+}
+
 pub fn Row.interference(self, snapshot: Snapshot) -> List<Interference> {
   claim result.is_empty() == not is_overtaken(self, snapshot)
+  claim result == interference_with(self, snapshot)
 
   id = @id else return []
   stored = snapshot.get(id) else {

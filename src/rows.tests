@@ -56,6 +56,15 @@ test "a delete conflicts with a change to any cell, but not with another delete"
   expect row.interference(Map()).is_empty() and row.change(Map()) is none
 }
 
+test "every changed cell of a row is reported, under the key that the row has now" {
+  var row = ann_renamed(["Mine"])
+  row.set(email_column, :null)
+  expect row.interference(holding(person(9, "new@x", "Theirs"))) == [
+    :cell_changed(:number(9), email_column, :text("ann@x"), :text("new@x")),
+    :cell_changed(:number(9), name_column, :text("Ann"), :text("Theirs")),
+  ]
+}
+
 test "an edit conflicts with someone else's delete" {
   expect ann_renamed(["Anna"]).refreshed(Map()).interference(Map()) == [:row_deleted(:number(1))]
 }
