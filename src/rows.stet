@@ -1,7 +1,7 @@
 // One row of the new buffer. It keeps the outcome of its edits and not their history, so any number
 // of them come to at most one change.
 import ./grids { RowState, ShownRow }
-import ./tables { Assignment, RowId, Snapshot, Value, key_column }
+import ./tables { Assignment, RowId, Snapshot, Value, assigned, key_column }
 
 pub data Cell {
   seen: Value,    // What the user saw before editing it or deleting its row.
@@ -25,8 +25,26 @@ pub type Change =
   | update(before: List<Value>, after: List<Value>)
   | delete(before: List<Value>)
 
+pub spec fn nulls(width: Int) -> [Value] { range_list(0, width).map(_ => Value.null) }
+
+pub spec fn shows(row: Row, values: [Value]) -> Bool {
+  row.cells.size == values.size
+    and every column, cell in row.cells { (cell.typed else cell.latest) == values[column] }
+}
+
+pub spec fn has_read(row: Row, stored: [Value]) -> Bool {
+  row.cells.size == stored.size
+    and every column, cell in row.cells { cell.latest == stored[column] }
+}
+
+// So the next edit is checked against the value that the user was looking at.
+pub spec fn remembers_what_is_shown(row: Row) -> Bool {
+  row.is_deleted or every cell in row.cells { cell.typed is not none or cell.seen == cell.latest }
+}
+
 pub fn Row.loaded(id: RowId, values: [Value]) -> Row {
   claim result.id == id and not result.has_edits()
+  claim has_read(result, values) and remembers_what_is_shown(result)
 
   Row { id, cells: values.map(value => Cell.loaded(value)) }
 }
@@ -34,9 +52,15 @@ pub fn Row.loaded(id: RowId, values: [Value]) -> Row {
 // Cells that aren't given a value are null.
 pub fn Row.added(width: Size, assignments: [Assignment]) -> Row {
   claim result.id is none and not result.is_deleted
+  claim shows(result, assigned(nulls(width), assignments)) and remembers_what_is_shown(result)
 
   var row = Row { id: none, cells: List.filled(width, Cell.loaded(:null)) }
-  for assignment in assignments { row.set(assignment.column, assignment.value) }
+  for at, assignment in assignments {
+    invariant shows(row, assigned(nulls(width), assignments[..at]))
+
+    row.set(assignment.column, assignment.value)
+  }
+
   row
 }
 
@@ -61,29 +85,51 @@ pub fn Row.shown(self) -> ShownRow {
 pub fn Row.set(edit self, column: Size, value: Value) {
   require column < @cells.size
 
-  claim @cells[column].shown() == value and @cells[column].seen == old @cells[column].seen
-  claim @cells[column].typed == value
-    or (@cells[column].typed is none and value == @cells[column].seen)
-  claim @id == old @id and @is_deleted == old @is_deleted and @cells.size == old @cells.size
-  claim every other, cell in @cells { other == column or cell == (old @cells)[other] }
+  claim is_typed_in(old self, self, column, value)
 
   edit cell = @cells[column]
   cell.typed = if value == cell.seen and value == cell.latest { none } else { value }
 }
 
+// The cell shows the value, and is edited unless it has held that all along. Nothing else changes.
+pub spec fn is_typed_in(before: Row, after: Row, column: Int, value: Value) -> Bool {
+  was = before.cells.get(column) else return false
+  now = after.cells.get(column) else return false
+  (now.typed else now.latest) == value
+    and (now.typed is none) == (value == was.seen and value == was.latest)
+    and now.seen == was.seen
+    and now.latest == was.latest
+    and after.id == before.id
+    and after.is_deleted == before.is_deleted
+    and after.cells.size == before.cells.size
+    and every other, cell in after.cells { other == column or cell == before.cells[other] }
+}
+
 // Drops the row's edits. An added row has nothing to go back to, so it's deleted.
 pub fn Row.revert(edit self) {
-  claim @id == old @id
-  claim if @id is none { @is_deleted } else { not @has_edits() }
+  claim is_reverted(old self, self)
 
   @is_deleted = @id is none
   if @id is not none { @cells = @cells.map(cell => Cell.loaded(cell.latest)) }
+}
+
+pub spec fn is_reverted(before: Row, after: Row) -> Bool {
+  if after.id != before.id or after.cells.size != before.cells.size { return false }
+  if before.id is none { return after.is_deleted }
+
+  not after.is_deleted and every column, cell in after.cells {
+    cell.typed is none and cell.seen == cell.latest and cell.latest == before.cells[column].latest
+  }
 }
 
 // Takes in what the table holds now. An edited cell goes on remembering what the user saw, or a
 // refresh would hide a conflict.
 pub fn Row.refreshed(self, snapshot: Snapshot) -> Row {
   claim has_same_edits(result, self)
+  claim if remembers_what_is_shown(self) { remembers_what_is_shown(result) }
+  claim if @id is some(id) and snapshot.get(id) is some(stored) and stored.size == @cells.size {
+    has_read(result, stored)
+  }
 
   id = @id else return self
   stored = snapshot.get(id) else return self

@@ -26,6 +26,15 @@ pub type RowId = Int
 pub data StoredRow { id: RowId, values: List<Value> }
 pub data Assignment { column: Size, value: Value }
 
+// A row's values after some assignments. If two name the same column, the later one wins.
+pub spec fn assigned(values: [Value], assignments: [Assignment]) -> [Value] {
+  claim result.size == values.size
+
+  last = assignments.last() else return values
+  earlier = assigned(values, assignments[..assignments.size - 1])
+  if last.column < values.size { earlier.with_item_at(last.column, last.value) } else { earlier }
+}
+
 // A write names its row by the key that the row has when the write runs.
 pub type Write =
   | insert(values: List<Value>)
