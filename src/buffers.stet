@@ -1,16 +1,30 @@
 // The new buffer. Each row holds its own edits and the table's hidden id for it, so neither its
 // position nor its key is needed to find them again.
 import ./grids { Action, Position, Rejection, ShownRow, Sorting }
-import ./rows { Row, has_same_edits }
-import ./tables { Assignment, Columns, Snapshot, Value, key_column, sorts_before }
+import ./rows {
+  Row, has_read, has_same_edits, is_reverted, is_typed_in, nulls, remembers_what_is_shown, shows,
+}
+import ./tables { Assignment, Columns, Snapshot, Value, assigned, key_column, sorts_before }
 
 pub type Buffer {
   pub readonly columns: Columns,
   pub readonly rows: List<Row> = [],  // These are in the grid's order.
   sorting: Sorting = Sorting { column: key_column },
 }
+  claim every row in @rows {
+    row.cells.size == @columns.size and remembers_what_is_shown(row)
+  }
+  claim has_no_row_twice(@rows)
+
+pub spec fn has_no_row_twice(grid: [Row]) -> Bool {
+  every i, a in grid {
+    every j, b in grid { i == j or a.id is none or a.id != b.id }
+  }
+}
 
 pub fn Buffer.open(take columns: Columns, snapshot: Snapshot) -> Buffer {
+  claim result.columns == columns and is_freshly_loaded(result.rows, snapshot)
+
   var buffer = Buffer { columns }
   buffer.reload(snapshot)
   buffer
@@ -26,6 +40,13 @@ pub fn Buffer.key_at(self, position: Position) -> Value {
 // Only a refresh calls `read_table`.
 pub fn Buffer.perform(edit self, action: Action, read_table: fn() -> Snapshot) {
   claim if fails { self == old self }
+  claim match rejection_of(action, old @rows) {
+    some(reason) => fails reason
+    none => succeeds
+  }
+
+  claim if succeeds { is_performed(action, @columns.size, old @rows, @rows) }
+  claim if action is :refresh { Buffer.refresh called }
 
   match action {
     :set(position, assignment) => @set(position, assignment)
@@ -41,6 +62,55 @@ pub fn Buffer.perform(edit self, action: Action, read_table: fn() -> Snapshot) {
     :sort(sorting) => @sort(sorting)
     :refresh => @refresh(read_table())
   }
+}
+
+spec fn rejection_of(action: Action, grid: [Row]) -> Rejection? {
+  (:set(position, _) | :delete(position) | :revert(position)) = action else return none
+  row = grid.get(position) else return Rejection.no_such_row
+  if row.is_deleted and action is not :revert(_) { Rejection.row_deleted } else { none }
+}
+
+// An action does what it says to the row that it names, and nothing to the edits of any other.
+spec fn is_performed(action: Action, width: Int, before: [Row], after: [Row]) -> Bool {
+  match action {
+    :set(at, assignment) => differs_only_at(at, before, after)
+      and is_typed_in(before[at], after[at], assignment.column, assignment.value)
+    :add(assignments) => after.last() is some(row)
+      and after == before + [row]
+      and row.id is none
+      and not row.is_deleted
+      and shows(row, assigned(nulls(width), assignments))
+    :delete(at) => differs_only_at(at, before, after)
+      and after[at] == Row { ..before[at], is_deleted: true }
+    :revert(at) => differs_only_at(at, before, after) and is_reverted(before[at], after[at])
+    :sort(_) => is_permutation(after, before)
+    :refresh => has_edits_of(after, before) and has_edits_of(before, after)
+  }
+}
+
+spec fn differs_only_at(at: Position, before: [Row], after: [Row]) -> Bool {
+  at < before.size
+    and after.size == before.size
+    and every other, row in after { other == at or row == before[other] }
+}
+
+spec fn has_edits_of(grid: [Row], other_grid: [Row]) -> Bool {
+  every other in other_grid {
+    if other.has_edits() {
+      any row in grid { has_same_edits(row, other) }
+    }
+  }
+}
+
+// The grid has every row of the table as it is now, and any other row has edits.
+spec fn is_up_to_date(grid: [Row], snapshot: Snapshot) -> Bool {
+  (every id, stored in snapshot {
+    any row in grid { row.id == id and has_read(row, stored) }
+  }) and every row in grid { row.has_edits() or (row.id is some(id) and snapshot.has(id)) }
+}
+
+pub spec fn is_freshly_loaded(grid: [Row], snapshot: Snapshot) -> Bool {
+  is_up_to_date(grid, snapshot) and every row in grid { not row.has_edits() }
 }
 
 fn Buffer.check_editable(self, position: Position) {
@@ -76,31 +146,50 @@ fn comes_before(a: Row, b: Row, sorting: Sorting) -> Bool {
 
 // A row with edits stays in the grid even if it has left the table, so the save can report that.
 fn Buffer.refresh(edit self, snapshot: Snapshot) {
-  // No edit is lost or moved to another row.
-  claim every before in old @rows {
-    if before.has_edits() {
-      any after in @rows { has_same_edits(after, before) }
-    }
-  }
+  require every _, values in snapshot { values.size == @columns.size }
 
-  // No edit appears from nowhere.
-  claim every after in @rows {
-    if after.has_edits() {
-      any before in old @rows { has_same_edits(after, before) }
-    }
-  }
+  // No edit is lost or moved to another row, and none appears from nowhere.
+  claim has_edits_of(@rows, old @rows) and has_edits_of(old @rows, @rows)
+  claim is_up_to_date(@rows, snapshot)
 
+  spec edited = @rows.filter(row => row.has_edits())
+  prove has_no_row_twice(edited)
   @rows = @rows.filter(row => row.has_edits()).map(row => row.refreshed(snapshot))
+  prove every i, row in @rows {
+    has_same_edits(row, edited[i]) and has_same_edits(edited[i], row)
+  }
+
+  prove every row in @rows { row.has_edits() }
+  prove has_edits_of(@rows, old @rows) and has_edits_of(old @rows, @rows)
+
+  spec refreshed = @rows
   kept = Set.of(@rows.filter_map(row => row.id))
   for id, values in snapshot {
+    invariant refreshed.is_prefix_of(@rows) and has_no_row_twice(@rows)
+    invariant every i in refreshed.size..@rows.size {
+      not @rows[i].has_edits()
+        and @rows[i].id is some(done)
+        and snapshot.has(done)
+        and not _rest.has(done)
+    }
+
+    invariant every done, stored in snapshot {
+      (_rest.has(done) and not kept.has(done))
+        or any row in @rows { row.id == done and has_read(row, stored) }
+    }
+
     if not kept.has(id) { @rows.push(Row.loaded(id, values)) }
   }
 
+  prove has_edits_of(@rows, old @rows) and has_edits_of(old @rows, @rows)
+  prove is_up_to_date(@rows, snapshot)
   @sort(@sorting)
 }
 
 // Drops every edit, and shows the table as it is.
 pub fn Buffer.reload(edit self, snapshot: Snapshot) {
+  claim is_freshly_loaded(@rows, snapshot)
+
   @rows.clear()
   @refresh(snapshot)
 }
