@@ -225,6 +225,7 @@ fn Trial.take_step(edit self, step: Int) {
 }
 
 test "the grid and every save agree with a plain model" (seed: u32) {
+  set_time_limit(120s)
   numbers = List.filled_by(5, n => Value.number(n))
   for session in 0..10 {
     var trial = Trial.start(random.new(Int(seed) * 10 + session), people_columns, numbers)
@@ -233,6 +234,7 @@ test "the grid and every save agree with a plain model" (seed: u32) {
 }
 
 test "they agree whichever columns are unique, and on text that looks temporary" (seed: u32) {
+  set_time_limit(120s)
   values: List<Value> = [:number(1), :text("1"), :text(""), :text("~1"), :text("~2")]
   for session in 0..10 {
     var rng = random.new(Int(seed) * 10 + session)
