@@ -124,6 +124,12 @@ fn save_old(edit buffer: OldBuffer, edit target: Table) -> OldSave {
 type RowsByKey = Map<Value, List<Value>>
 
 fn by_key(rows: [StoredRow]) -> RowsByKey {
+  claim if rows.all_distinct(row => row.values.get(key_column)) {
+    result.size == rows.size and every row in rows {
+      row.values.get(key_column) is some(key) and result.get(key) == row.values
+    }
+  }
+
   Map.of(rows, row => (row.values[key_column], row.values))
 }
 

@@ -1,4 +1,7 @@
-import ./fixtures { ann, bo, cy, person }
+import random
+import ./fixtures { ann, bo, contents, cy, people_columns, person, table_of }
+import ./old_model { OldModel, any_command, failure_of, few_values, starting_rows }
+import ./sessions { StartingRow, Step }
 
 fn compare_steps(steps: [Str]) -> Comparison {
   header = "columns id email name\nrow 1 ann@x Ann\nrow 2 bo@x Bo\n"
@@ -79,4 +82,76 @@ test "with nobody else writing, whatever the old buffer can save ends the same" 
     expect comparison.differences.is_empty()
     expect comparison.events.all(((_, event)) => event is :saved(_, :writes(_)))
   }
+}
+
+// Runs each side by hand, with the model in place of the old buffer.
+type Sides { old_table: Table, model: OldModel, new_table: Table, buffer: Buffer }
+
+// Returns none if neither side can carry out the command.
+fn Sides.events_of(edit self, command: Command) -> List<Event>? {
+  var events = List<Event>(), obstacles: [Obstacle?; 2] = [none, none]
+  match command {
+    :action(action) => {
+      if action is :set(at, _) | :delete(at) | :revert(at) {
+        keys = [@model.shown(), @buffer.shown()].filter_map(
+          grid => grid.get(at).map(row => copy row.values[key_column])
+        )
+        if keys is [old_key, new_key] and old_key != new_key {
+          events.push(:keys_differ(at, old_key, new_key))
+        }
+      }
+
+      snapshot = snapshot_of(@new_table.rows())
+      @model.perform(action, @old_table) catch e { obstacles[0] = Obstacle.grid(e) }
+      @buffer.perform(action, () => snapshot) catch e { obstacles[1] = Obstacle.grid(e) }
+    }
+    :other(write) => {
+      @old_table.apply([write]) catch e { obstacles[0] = Obstacle.constraint(e.violation) }
+      @new_table.apply([write]) catch e { obstacles[1] = Obstacle.constraint(e.violation) }
+    }
+    :save => {
+      writes = @model.pending()
+      refusal = failure_of(() => @model.save(edit @old_table))
+      events.push(:saved(OldSave { writes, refusal }, saving.save(edit @buffer, edit @new_table)))
+    }
+    :show => events.push(:shown(@model.shown(), @buffer.shown()))
+  }
+
+  if obstacles.all(obstacle => obstacle is not none) { return none }
+  for side in Side.all {
+    if obstacles[Int(side)] is some(obstacle) { events.push(:skipped(side, obstacle)) }
+  }
+
+  events
+}
+
+fn Sides.differences(self) -> List<Difference> {
+  (old_rows, new_rows) = (contents(@old_table), contents(@new_table))
+  few_values
+    .map(key => Difference {
+      key,
+      old_row: old_rows.first_where(row => row[key_column] == key),
+      new_row: new_rows.first_where(row => row[key_column] == key),
+    })
+    .filter(pair => pair.old_row != pair.new_row)
+}
+
+test "a random session's comparison has just what its two sides did" (seed: u32) {
+  set_time_limit(120s)
+  old_table = table_of(starting_rows)
+  new_table = table_of(starting_rows)
+  model = OldModel.open(old_table)
+  buffer = Buffer.open(people_columns, snapshot_of(new_table.rows()))
+  var sides = Sides { old_table, model, new_table, buffer }, rng = random.new(seed)
+  var steps = List<Step>(), events = List<(Int, Event)>()
+  for line in 1..=40 {
+    command = any_command(edit rng)
+    happened = sides.events_of(command) else continue
+    steps.push(Step { line, command })
+    for event in happened { events.push((line, event)) }
+  }
+
+  rows = starting_rows.map(values => StartingRow { line: 0, values })
+  expect compare(Session { columns: people_columns, rows, steps })
+    == Comparison { events, differences: sides.differences() }
 }

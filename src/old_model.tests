@@ -117,8 +117,15 @@ pub fn OldModel.save(edit self, edit target: Table) {
   @refresh(target)
 }
 
-// There are few values, so that rows often want the same one.
-const few_values: List<Value> = [:null, :number(0), :number(1), :number(2), :text("1"), :text("~1")]
+// There are few values, so that rows often want the same one. They're in sorted order.
+pub const few_values: List<Value> = [
+  :null,
+  :number(0),
+  :number(1),
+  :number(2),
+  :text("1"),
+  :text("~1"),
+]
 
 pub const starting_rows = few_values[1..5].map(value => List.filled(width, value))
 
