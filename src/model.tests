@@ -7,9 +7,8 @@ import ./buffers { Buffer }
 import ./fixtures { add, contents, people_columns, set }
 import ./grids { Action, Sorting }
 import ./legacy { Table }
-import ./ordering { Slot }
 import ./saving { Conflict, save }
-import ./tables { Assignment, Column, Columns, Value, Write, snapshot_of }
+import ./tables { Assignment, Column, Columns, Slot, Value, Write, snapshot_of }
 
 type Tag = Value
 type Rows = Map<Tag, List<Value>>

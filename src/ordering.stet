@@ -1,14 +1,20 @@
 // Turns changes into writes that the table will take. It checks its unique columns after every
 // write, so a row has to give up a value before another row takes it.
-import ./rows { Change }
-import ./tables { Assignment, Columns, Snapshot, Value, Write, key_column }
+part proofs/scheduler
 
-// A value in a unique column, which only one row can hold at a time.
-pub data Slot { column: Size, value: Value }
+import ./replaying { Contents, cell_of, holds, is_legal, key_finds_row, replay }
+import ./rows { Change }
+import ./tables { Assignment, Columns, Slot, Snapshot, Value, Write, assigned, key_column }
 
 pub fn slots_of(columns: Columns, values: [Value]) -> List<Slot> {
+  claim every slot: Slot { result.has(slot) == holds(columns, values, slot) }
+
   var slots = List<Slot>()
   for column, value in values {
+    invariant every slot: Slot {
+      slots.has(slot) == (slot.column < column and holds(columns, values, slot))
+    }
+
     if columns[column].is_unique and value is not :null { slots.push(Slot { column, value }) }
   }
 
@@ -50,7 +56,11 @@ type Scheduler {
   reserved: Set<Value> = Set(),      // Values that can't be used as temporary ones.
   temporary_count: Int = 0,
   writes: List<Write> = [],
+  job: ProofOnly<Job> = proof_only(Job {}),
 }
+  claim every slot, index in @holders {
+    index < @updates.size and @updates[index].leaving.has(slot)
+  }
 
 fn Scheduler.reserve(edit self, values: [Value]) {
   for slot in slots_of(@columns, values) { @reserved.add(slot.value) }
@@ -64,21 +74,43 @@ fn Scheduler.add(edit self, before: [Value], after: [Value]) {
 }
 
 fn Scheduler.write_all(edit self) {
+  spec is_ready = (old self).is_sound() and (old self).has_finished_all_but([])
+  claim if is_ready { replay(@columns, @job.start, @writes) == @job.goal }
+
   for index in 0..@updates.size {
+    invariant @updates.size == old @updates.size
+    invariant every earlier in 0..index { @updates[earlier].is_started }
+    invariant if is_ready { @is_sound() and @has_finished_all_but([]) }
+
     if not @updates[index].is_started { @write_after_blockers(index) }
   }
 }
 
 // This keeps its own stack, since renumbering a table makes a chain as long as the table.
 fn Scheduler.write_after_blockers(edit self, first: Size) {
+  claim if (old self).is_sound() { @is_sound() }
+  claim if (old self).has_finished_all_but([]) { @has_finished_all_but([]) }
+  claim @updates.size == old @updates.size
+  claim every i, update in @updates {
+    update.is_started or not (i == first or (old @updates)[i].is_started)
+  }
+
   var waiting: List<Size> = [first]
   while waiting.last() is some(index) {
+    invariant if (old self).is_sound() { @is_sound() }
+    invariant if (old self).has_finished_all_but([]) { @has_finished_all_but(waiting) }
+    invariant @updates.size == old @updates.size
+    invariant every i, update in @updates {
+      update.is_started or not ((i == first and not waiting.has(i)) or (old @updates)[i].is_started)
+    }
+
     @updates[index].is_started = true
     match @blocker_of(index) {
       // The blocker is itself waiting for this update, so they're in a cycle.
       some(blocker) if @updates[blocker].is_started => @park(blocker)
       some(blocker) => waiting.push(blocker)
       none => {
+        proof if @is_sound() { unblocked_is_free(self, index) }
         @write(index, @updates[index].wanted)
         _ = waiting.pop()
       }
@@ -87,6 +119,11 @@ fn Scheduler.write_after_blockers(edit self, first: Size) {
 }
 
 fn Scheduler.blocker_of(self, index: Size) -> Size? {
+  claim match result {
+    some(blocker) => any _, holder in @holders { holder == blocker }
+    none => every slot, _ in @holders { not holds(@columns, @updates[index].wanted, slot) }
+  }
+
   for slot in slots_of(@columns, @updates[index].wanted) {
     if @holders.get(slot) is some(holder) { return holder }
   }
@@ -96,29 +133,63 @@ fn Scheduler.blocker_of(self, index: Size) -> Size? {
 
 // Moves a row out of all the slots that it's leaving, so it never has to be parked again.
 fn Scheduler.park(edit self, index: Size) {
+  claim is_moved(old self, self, index)
+  claim if (old self).is_sound() { @is_sound() }
+
   temporary = @next_temporary()
   var parked = @updates[index].current
-  for slot in @updates[index].leaving { parked[slot.column] = temporary }
+  spec update = @updates[index]
+  for at, slot in @updates[index].leaving {
+    invariant is_parked(update.current, update.leaving[..at], temporary, parked)
+
+    parked[slot.column] = temporary
+  }
+
+  proof if (old self).is_sound() { parking_is_free(old self, self, index, temporary, parked) }
   @write(index, parked)
 }
 
 fn Scheduler.next_temporary(edit self) -> Value {
+  claim result is :text(_) and not @reserved.has(result)
+  claim old @temporary_count < temporary_number(result) <= @temporary_count
+
   loop {
     @temporary_count += 1
     candidate = Value.text("~{@temporary_count}")
+    prove temporary_number(candidate) == @temporary_count by {
+      int_reads_back(@temporary_count, 0)
+      unfold temporary_number(candidate)
+    }
+
     if not @reserved.has(candidate) { return candidate }
   }
 }
 
 // Writes only the cells that differ.
 fn Scheduler.write(edit self, index: Size, take values: List<Value>) {
+  claim is_written(old self, self, index, values)
+  claim if (old self).is_sound() and (old self).is_free_for(index, values) { @is_sound() } by {
+    write_stays_sound(old self, self, index, values)
+  }
+
   edit update = @updates[index]
   var assignments = List<Assignment>()
   for column, value in values {
+    invariant every at, cell in assigned(update.current, assignments) {
+      cell == if at < column { values[at] } else { update.current[at] }
+    }
+
     if value != update.current[column] { assignments.push(Assignment { column, value }) }
   }
 
   @writes.push(:update(update.current[key_column], assignments))
   update.current = values
-  for slot in update.leaving { @holders.swap_remove(slot) }
+  for at, slot in update.leaving {
+    invariant every other: Slot {
+      @holders.get(other)
+        == if update.leaving[..at].has(other) { none } else { (old @holders).get(other) }
+    }
+
+    @holders.swap_remove(slot)
+  }
 }

@@ -1,6 +1,6 @@
 // What the proofs take the Go table to do. None of this is built, and replaying.tests compares it
 // with the real table.
-import ./tables { Columns, Snapshot, Value, Write, assigned, key_column }
+import ./tables { Columns, Slot, Snapshot, Value, Write, assigned, key_column }
 
 // Each row keeps its place here, whatever happens to its key. A deleted row leaves a none behind,
 // and an inserted one goes at the end, so even a row that's inserted and then deleted leaves a
@@ -11,11 +11,17 @@ pub spec fn contents_of(snapshot: Snapshot) -> Contents {
   snapshot.entry_list().map(entry => some(entry.value))
 }
 
-// A row that isn't there has only nulls, which clash with nothing.
 pub spec fn cell_of(row: List<Value>?, column: Int) -> Value { row?.get(column) else :null }
 
 pub spec fn place_of(rows: Contents, key: Value) -> Int? {
   rows.find_where(row => row is not none and cell_of(row, key_column) == key)
+}
+
+pub spec fn holds(columns: Columns, row: List<Value>?, slot: Slot) -> Bool {
+  slot.column < columns.size
+    and columns[slot.column].is_unique
+    and slot.value is not :null
+    and cell_of(row, slot.column) == slot.value
 }
 
 // Every row has a key, and no two have the same value in a unique column.
@@ -25,16 +31,15 @@ pub spec fn is_legal(columns: Columns, rows: Contents) -> Bool {
       values.size == columns.size and values[key_column] is not :null
     }
   })
-    and every at, column in columns {
-      if column.is_unique { has_no_duplicate(rows, at) }
+    and every i, a in rows {
+      every j, b in rows { i == j or not clash(columns, a, b) }
     }
 }
 
-pub spec fn has_no_duplicate(rows: Contents, column: Int) -> Bool {
-  every i, a in rows {
-    every j, b in rows {
-      i == j or cell_of(a, column) is :null or cell_of(a, column) != cell_of(b, column)
-    }
+spec fn clash(columns: Columns, a: List<Value>?, b: List<Value>?) -> Bool {
+  any column in 0..columns.size {
+    slot = Slot { column, value: cell_of(a, column) }
+    holds(columns, a, slot) and holds(columns, b, slot)
   }
 }
 
@@ -55,4 +60,9 @@ pub spec fn replay(columns: Columns, start: Contents, writes: [Write]) -> Conten
   last = writes.last() else return start
   rows = try after_write(try replay(columns, start, writes[..writes.size - 1]), last)
   if is_legal(columns, rows) { rows } else { none }
+}
+
+pub proof fn key_finds_row(columns: Columns, rows: Contents, place: Int) {
+  require is_legal(columns, rows), 0 <= place < rows.size, rows[place] is not none
+  claim place_of(rows, cell_of(rows[place], key_column)) == place
 }

@@ -1,9 +1,9 @@
 // Saves the new buffer to the older console's table.
 import ./buffers { Buffer }
 import ./legacy { Table }
-import ./ordering { Slot, order_writes, slots_of }
+import ./ordering { order_writes, slots_of }
 import ./rows { Change, Interference, is_overtaken }
-import ./tables { Columns, Snapshot, Value, Write, key_column, snapshot_of }
+import ./tables { Columns, Slot, Snapshot, Value, Write, key_column, snapshot_of }
 
 pub type Conflict = interference(Interference) | duplicate(Slot) | null_key(row: List<Value>)
 

@@ -20,6 +20,9 @@ pub const key_column = 0
 
 pub type Columns = List<Column> where it.size > 0 and it[key_column].is_unique
 
+// A value in a unique column, which only one row can hold at a time.
+pub data Slot { column: Size, value: Value }
+
 // The table gives each row a hidden id, which outlasts changes to its key and is never used again.
 pub type RowId = Int
 
