@@ -1,8 +1,12 @@
 // Turns changes into writes that the table will take. It checks its unique columns after every
 // write, so a row has to give up a value before another row takes it.
-part proofs/scheduler
+part proofs/ordering, proofs/scheduler
 
-import ./replaying { Contents, cell_of, holds, is_legal, key_finds_row, replay }
+import ./outcomes { can_be_made, changed, inserted, outcome, place_changed, row_after }
+import ./replaying {
+  Contents, cell_of, contents_of, delete_goes_through, front_is_legal, holds, inserts_go_through,
+  is_legal, key_finds_row, replay, replay_joins,
+}
 import ./rows { Change }
 import ./tables { Assignment, Columns, Slot, Snapshot, Value, Write, assigned, key_column }
 
@@ -24,9 +28,41 @@ pub fn slots_of(columns: Columns, values: [Value]) -> List<Slot> {
 // Deletes only free slots, so they come first, and inserts only fill them, so they come last. No
 // two rows may hold the same slot once all the changes are made.
 pub fn order_writes(columns: Columns, snapshot: Snapshot, changes: [Change]) -> List<Write> {
-  var deletes = List<Write>(), inserts = List<Write>(), scheduler = Scheduler { columns }
-  for _, values in snapshot { scheduler.reserve(values) }
-  for change in changes {
+  spec start = contents_of(snapshot)
+  spec is_possible = is_legal(columns, start)
+    and can_be_made(start, changes)
+    and is_legal(columns, outcome(start, changes))
+
+  // The table takes every write, and ends up with just these changes made.
+  claim if is_possible { replay(columns, start, result) == outcome(start, changes) }
+  claim if changes.is_empty() { result.is_empty() }
+
+  var deletes = List<Write>()
+  var inserts = List<Write>()
+  var scheduler = Scheduler { columns, job: proof_only(job_for(start, [])) }
+  for _, values in snapshot {
+    invariant every id, row in snapshot {
+      _rest.has(id) or is_row_covered(columns, row, scheduler.reserved, 0)
+    }
+
+    scheduler.reserve(values)
+  }
+
+  prove is_covered(columns, start, scheduler.reserved, 0)
+  for at, change in changes {
+    invariant scheduler.job == job_for(start, changes[..at])
+      and scheduler.job.goal == changed(start, changes[..at])
+    invariant if is_possible { scheduler.is_gathering(start) }
+    invariant if is_possible { replay(columns, start, deletes) == scheduler.job.start }
+    invariant inserts.size == inserted(changes[..at]).size
+    invariant every i, write in inserts {
+      write is :insert(values) and inserted(changes[..at])[i] == values
+    }
+
+    invariant deletes.size + scheduler.updates.size + inserts.size == at
+
+    spec earlier = scheduler
+    spec earlier_deletes = deletes
     match change {
       :delete(before) => deletes.push(:delete(before[key_column]))
       :update(before, after) => scheduler.add(before, after)
@@ -35,9 +71,41 @@ pub fn order_writes(columns: Columns, snapshot: Snapshot, changes: [Change]) -> 
         inserts.push(:insert(after))
       }
     }
+
+    scheduler.job = proof_only(scheduler.job.with_change(start, change))
+    prove changes[..at + 1][..at] == changes[..at]
+    proof if is_possible {
+      if place_changed(start, change) is some(place) {
+        is_untouched(start, changes[..at], place)
+        if change is :delete(_) {
+          delete_goes_through(
+            columns,
+            start,
+            earlier_deletes,
+            earlier.job.start,
+            place,
+            deletes[deletes.size - 1],
+          )
+        }
+      }
+
+      keeps_gathering(earlier, scheduler, start, change)
+    }
+  }
+
+  spec job = scheduler.job
+  proof if is_possible {
+    front_is_legal(columns, job.goal, inserted(changes))
+    gathered_is_sound(scheduler, start)
   }
 
   scheduler.write_all()
+  proof if is_possible {
+    inserts_go_through(columns, job.goal, inserted(changes), inserts)
+    replay_joins(columns, start, deletes, scheduler.writes)
+    replay_joins(columns, start, deletes + scheduler.writes, inserts)
+  }
+
   deletes + scheduler.writes + inserts
 }
 
@@ -63,10 +131,16 @@ type Scheduler {
   }
 
 fn Scheduler.reserve(edit self, values: [Value]) {
+  claim is_row_covered(@columns, values, @reserved, 0)
+  claim every value in old @reserved { @reserved.has(value) }
+
   for slot in slots_of(@columns, values) { @reserved.add(slot.value) }
 }
 
 fn Scheduler.add(edit self, before: [Value], after: [Value]) {
+  claim is_added(old self, self, before, after) and is_row_covered(@columns, after, @reserved, 0)
+  claim every value in old @reserved { @reserved.has(value) }
+
   leaving = slots_of(@columns, before).filter(slot => after[slot.column] != slot.value)
   for slot in leaving { @holders[slot] = @updates.size }
   @updates.push(Update { current: before, wanted: after, leaving })
@@ -76,6 +150,7 @@ fn Scheduler.add(edit self, before: [Value], after: [Value]) {
 fn Scheduler.write_all(edit self) {
   spec is_ready = (old self).is_sound() and (old self).has_finished_all_but([])
   claim if is_ready { replay(@columns, @job.start, @writes) == @job.goal }
+  claim if @updates.is_empty() { @writes == old @writes }
 
   for index in 0..@updates.size {
     invariant @updates.size == old @updates.size

@@ -66,3 +66,55 @@ pub proof fn key_finds_row(columns: Columns, rows: Contents, place: Int) {
   require is_legal(columns, rows), 0 <= place < rows.size, rows[place] is not none
   claim place_of(rows, cell_of(rows[place], key_column)) == place
 }
+
+pub proof fn replay_joins(columns: Columns, start: Contents, first: [Write], second: [Write]) {
+  claim if replay(columns, start, first) is some(middle) {
+    replay(columns, start, first + second) == replay(columns, middle, second)
+  }
+
+  if second.size > 0 {
+    replay_joins(columns, start, first, second[..second.size - 1])
+    prove (first + second)[..first.size + second.size - 1] == first + second[..second.size - 1]
+  }
+}
+
+pub proof fn delete_goes_through(
+  columns: Columns,
+  start: Contents,
+  writes: [Write],
+  rows: Contents,
+  place: Int,
+  write: Write,
+) {
+  require replay(columns, start, writes) == rows, is_legal(columns, rows), 0 <= place < rows.size
+  require rows[place] is not none, write is :delete(key) and key == cell_of(rows[place], key_column)
+  claim replay(columns, start, writes + [write]) == rows.with_item_at(place, none)
+
+  key_finds_row(columns, rows, place)
+  prove is_legal(columns, rows.with_item_at(place, none))
+}
+
+pub proof fn front_is_legal(columns: Columns, front: Contents, back: Contents) {
+  require is_legal(columns, front + back)
+  claim is_legal(columns, front)
+
+  prove every place, row in front { (front + back)[place] == row }
+}
+
+pub proof fn inserts_go_through(
+  columns: Columns,
+  start: Contents,
+  added: Contents,
+  writes: [Write],
+) {
+  require is_legal(columns, start + added), writes.size == added.size
+  require every i, write in writes { write is :insert(values) and added[i] == values }
+  claim replay(columns, start, writes) == start + added
+
+  if added.last() is some(last) {
+    earlier = added[..added.size - 1]
+    prove start + added == (start + earlier) + [last]
+    front_is_legal(columns, start + earlier, [last])
+    inserts_go_through(columns, start, earlier, writes[..writes.size - 1])
+  }
+}

@@ -1,0 +1,116 @@
+// Why the deletes, the updates and the inserts together make all the changes.
+part of ordering
+
+// The state of a scheduler that's still being given its updates. `job.start` is the table after the
+// deletes so far, and `job.goal` is that after the updates so far too.
+spec fn Scheduler.is_gathering(self, start: Contents) -> Bool {
+  @writes.is_empty()
+    and @temporary_count == 0
+    and (every update in @updates { not update.is_started })
+    and tracks(@updates, @job.places, @job.start, @job.goal)
+    and @job.start.size == start.size
+    and (every place, row in @job.start { row is none or row == start[place] })
+    and lists_what_is_left(@columns, @updates, @holders)
+    and is_covered(@columns, start, @reserved, 0)
+    and is_covered(@columns, @job.goal, @reserved, 0)
+}
+
+spec fn lists_what_is_left(columns: Columns, updates: [Update], holders: Map<Slot, Size>) -> Bool {
+  every index, update in updates {
+    knows_what_it_leaves(columns, update)
+      and every slot in update.leaving { holders.get(slot) == index }
+  }
+}
+
+spec fn knows_what_it_leaves(columns: Columns, update: Update) -> Bool {
+  every slot: Slot {
+    update.leaving.has(slot)
+      == (holds(columns, update.current, slot) and not holds(columns, update.wanted, slot))
+  }
+}
+
+spec fn Job.with_change(self, start: Contents, change: Change) -> Job {
+  place = place_changed(start, change) else return self
+  if @start.size != start.size or @goal.size != start.size { return self }
+  goal = @goal.with_item_at(place, row_after(change))
+  if change is :delete(_) {
+    return Job { ..self, start: @start.with_item_at(place, none), goal }
+  }
+
+  Job { ..self, goal, places: @places + [place] }
+}
+
+spec fn job_for(start: Contents, changes: [Change]) -> Job {
+  claim result.start.size == start.size and result.goal.size == start.size
+
+  last = changes.last() else return Job { start, goal: start }
+  job_for(start, changes[..changes.size - 1]).with_change(start, last)
+}
+
+proof fn is_untouched(start: Contents, changes: [Change], place: Int) {
+  require 0 <= place < start.size, every change in changes { place_changed(start, change) != place }
+
+  spec job = job_for(start, changes)
+  claim job.start[place] == start[place]
+    and job.goal[place] == start[place]
+    and not job.places.has(place)
+
+  if changes.size > 0 { is_untouched(start, changes[..changes.size - 1], place) }
+}
+
+// All that taking in one change does to the scheduler.
+spec fn is_taken_in(before: Scheduler, after: Scheduler, start: Contents, change: Change) -> Bool {
+  after.columns == before.columns
+    and after.writes == before.writes
+    and after.temporary_count == before.temporary_count
+    and after.job == before.job.with_change(start, change)
+    and (every value in before.reserved { after.reserved.has(value) })
+    and is_row_covered(after.columns, row_after(change), after.reserved, 0)
+    and match change {
+      :update(current, wanted) => is_added(before, after, current, wanted)
+      :insert(_) | :delete(_) =>
+        after.updates == before.updates and identical(after.holders, before.holders)
+    }
+}
+
+spec fn is_added(before: Scheduler, after: Scheduler, current: [Value], wanted: [Value]) -> Bool {
+  update = after.updates.last() else return false
+  after.updates == before.updates + [update]
+    and update.current == current
+    and update.wanted == wanted
+    and not update.is_started
+    and knows_what_it_leaves(before.columns, update)
+    and every slot: Slot {
+      if update.leaving.has(slot) {
+        after.holders.get(slot) == before.updates.size
+      } else {
+        after.holders.get(slot) == before.holders.get(slot)
+      }
+    }
+}
+
+proof fn keeps_gathering(before: Scheduler, after: Scheduler, start: Contents, change: Change) {
+  require is_legal(before.columns, start),
+    before.is_gathering(start),
+    is_taken_in(before, after, start, change)
+  require change is :insert(_)
+    or (place_changed(start, change) is some(place)
+      and before.job.start[place] == start[place]
+      and not before.job.places.has(place))
+  claim after.is_gathering(start)
+
+  prove tracks(after.updates, after.job.places, after.job.start, after.job.goal) by { cases change }
+  prove lists_what_is_left(after.columns, after.updates, after.holders) by { cases change }
+  prove is_covered(after.columns, start, after.reserved, 0)
+  prove is_covered(after.columns, after.job.goal, after.reserved, 0)
+}
+
+proof fn gathered_is_sound(scheduler: Scheduler, start: Contents) {
+  require scheduler.is_gathering(start)
+  require is_legal(scheduler.columns, start), is_legal(scheduler.columns, scheduler.job.goal)
+  claim scheduler.is_sound() and scheduler.has_finished_all_but([])
+
+  job = scheduler.job
+  prove is_legal(scheduler.columns, job.start)
+  prove lists_every_blocker(scheduler.columns, scheduler.holders, job.places, job.start, job.goal)
+}
