@@ -12,9 +12,11 @@ import ./tables { Assignment, Columns, Slot, Snapshot, Value, Write, assigned, k
 
 pub fn slots_of(columns: Columns, values: [Value]) -> List<Slot> {
   claim every slot: Slot { result.has(slot) == holds(columns, values, slot) }
+  claim result.all_distinct(slot => slot)
 
   var slots = List<Slot>()
   for column, value in values {
+    invariant slots.all_distinct(slot => slot)
     invariant every slot: Slot {
       slots.has(slot) == (slot.column < column and holds(columns, values, slot))
     }

@@ -43,3 +43,17 @@ pub spec fn inserted(changes: [Change]) -> Contents {
   rows = inserted(changes[..changes.size - 1])
   if last is :insert(after) { rows + [some(after)] } else { rows }
 }
+
+// A row is as the one change to it left it, or else as it was.
+pub proof fn changed_at(start: Contents, changes: [Change], place: Int) {
+  require can_be_made(start, changes), 0 <= place < start.size
+
+  spec row = changed(start, changes)[place]
+  claim every change in changes {
+    place_changed(start, change) != place or row == row_after(change)
+  }
+
+  claim row == start[place] or any change in changes { place_changed(start, change) == place }
+
+  if changes.size > 0 { changed_at(start, changes[..changes.size - 1], place) }
+}

@@ -24,6 +24,10 @@ pub spec fn holds(columns: Columns, row: List<Value>?, slot: Slot) -> Bool {
     and cell_of(row, slot.column) == slot.value
 }
 
+pub spec fn holder_count(columns: Columns, rows: Contents, slot: Slot) -> Int {
+  rows.count(row => holds(columns, row, slot))
+}
+
 // Every row has a key, and no two have the same value in a unique column.
 pub spec fn is_legal(columns: Columns, rows: Contents) -> Bool {
   (every row in rows {
@@ -116,5 +120,18 @@ pub proof fn inserts_go_through(
     prove start + added == (start + earlier) + [last]
     front_is_legal(columns, start + earlier, [last])
     inserts_go_through(columns, start, earlier, writes[..writes.size - 1])
+  }
+}
+
+pub proof fn two_holders(columns: Columns, rows: Contents, slot: Slot) {
+  claim (holder_count(columns, rows, slot) > 1) == any j in 0..rows.size {
+    any i in 0..j {
+      holds(columns, rows[i], slot) and holds(columns, rows[j], slot)
+    }
+  }
+
+  if rows.size > 0 {
+    two_holders(columns, rows[..rows.size - 1], slot)
+    count_range(rows[..rows.size - 1], row => holds(columns, row, slot))
   }
 }
