@@ -225,11 +225,14 @@ pub fn Row.change(self, snapshot: Snapshot) -> Change? {
   claim if @id is some(id) and snapshot.get(id) is some(stored) and stored.size == @cells.size {
     match result {
       some(:delete(before)) => @is_deleted and before == stored
-      some(:update(before, after)) => before == stored and is_typed_over(self, stored, after)
+      some(:update(before, after)) =>
+        before == stored and after != stored and is_typed_over(self, stored, after)
       some(:insert(_)) => false
       none => is_typed_over(self, stored, stored)
     }
   }
+
+  claim if @id is some(id) and not snapshot.has(id) { result is none }
 
   if not @has_edits() { return none }
   id = @id else return if @is_deleted { none } else { Change.insert(@shown().values) }

@@ -1,15 +1,17 @@
 // Saves the new buffer to the older console's table.
-part proofs/constraints
+part proofs/constraints, proofs/saving
 
-import ./buffers { Buffer }
+import ./buffers { Buffer, has_no_row_twice, is_freshly_loaded }
 import ./legacy { Table }
 import ./ordering { order_writes, slots_of }
 import ./outcomes {
   can_be_made, changed, changed_at, inserted, outcome, place_changed, row_after, row_before,
 }
-import ./replaying { Contents, cell_of, contents_of, holder_count, holds, is_legal, two_holders }
-import ./rows { Change, Interference, is_overtaken }
-import ./tables { Columns, Slot, Snapshot, Value, Write, key_column, snapshot_of }
+import ./replaying {
+  Contents, cell_of, contents_of, holder_count, holds, is_legal, key_finds_row, replay, two_holders,
+}
+import ./rows { Change, Interference, Row, interference_with, is_overtaken }
+import ./tables { Columns, RowId, Slot, Snapshot, Value, Write, key_column, snapshot_of }
 
 pub type Conflict = interference(Interference) | duplicate(Slot) | null_key(row: List<Value>)
 
@@ -24,6 +26,14 @@ pub fn save(edit buffer: Buffer, edit target: Table) -> Plan {
   claim if result is :writes(reported) { Table.apply(writes: reported) returned _ }
   claim Table.apply.calls.size <= 1
 
+  // The plan is for the rows that it has just read, and afterwards the grid shows what it reads
+  // next.
+  claim any Table.rows(_) returned stored { result == plan_save(old buffer, snapshot_of(stored)) }
+  claim after Table.apply(_, _) returned _ { Table.rows called }
+  claim if result is :writes(_) {
+    last Table.rows(_) returned stored and is_freshly_loaded(buffer.rows, snapshot_of(stored))
+  }
+
   plan = plan_save(buffer, snapshot_of(target.rows()))
   if plan is :writes(writes) {
     target.apply(writes) catch _ { panic("the table takes any plan that has no conflicts") }
@@ -34,18 +44,78 @@ pub fn save(edit buffer: Buffer, edit target: Table) -> Plan {
 }
 
 fn plan_save(buffer: Buffer, snapshot: Snapshot) -> Plan {
+  spec start = contents_of(snapshot)
+  spec wanted = edited_rows(buffer.rows, snapshot) + added_rows(buffer.rows)
+  spec is_intact = is_legal(buffer.columns, start)  // The Go table sees to this.
+
   // If someone else has changed an edited cell in any row, there's a conflict to report.
   claim every row in buffer.rows {
     if is_overtaken(row, snapshot) { result is :conflicts(found) and not found.is_empty() }
   }
 
+  // Otherwise the save goes through exactly if the wanted rows have keys, and no duplicates.
+  claim if is_intact and not buffer.rows.any(row => is_overtaken(row, snapshot)) {
+    (result is :writes(_)) == is_legal(buffer.columns, wanted)
+  }
+
+  // The table takes every write, and ends up with just the wanted rows. If it has those already,
+  // there are no writes.
+  claim if is_intact and result is :writes(writes) {
+    replay(buffer.columns, start, writes) == wanted and writes.is_empty() == (wanted == start)
+  }
+
+  // Every conflict is reported, and nothing else is.
+  claim if is_intact and result is :conflicts(found) {
+    every conflict: Conflict {
+      found.has(conflict) == match conflict {
+        :interference(one) => any row in buffer.rows { interference_with(row, snapshot).has(one) }
+        :duplicate(_) | :null_key(_) => is_fault_of(buffer.columns, wanted, conflict)
+      }
+    }
+  }
+
   changes = buffer.rows.filter_map(row => row.change(snapshot))
   interference = buffer.rows.flat_map(row => row.interference(snapshot))
-  conflicts = interference.map(each => Conflict.interference(each))
-    + broken_constraints(buffer.columns, snapshot, changes)
+  faults = broken_constraints(buffer.columns, snapshot, changes)
+  proof if is_intact {
+    changes_are_wanted(buffer.columns, buffer.rows, snapshot)
+    prove outcome(start, changes) == wanted
+    faults_make_illegal(buffer.columns, wanted, faults)
+  }
+
+  conflicts = interference.map(each => Conflict.interference(each)) + faults
   if not conflicts.is_empty() { return :conflicts(conflicts) }
   :writes(order_writes(buffer.columns, snapshot, changes))
 }
+
+// The table's rows as the user wants them. Each is matched to the grid by its hidden id alone.
+spec fn edited_rows(grid: [Row], snapshot: Snapshot) -> Contents {
+  snapshot.entry_list().map(entry => {
+    if row_with_id(grid, entry.key) is some(row) {
+      edited_row(row, entry.value)
+    } else {
+      some(entry.value)
+    }
+  })
+}
+
+spec fn row_with_id(grid: [Row], id: RowId) -> Row? {
+  position = try grid.find_where(row => row.id == id)
+  grid[position]
+}
+
+// It has what was typed, and the table's own values in its other cells.
+spec fn edited_row(row: Row, stored: [Value]) -> List<Value>? {
+  if row.is_deleted { return none }
+  range_list(0, stored.size).map(column => row.cells.get(column)?.typed else stored[column])
+}
+
+// A row that was added and then deleted isn't among them.
+spec fn added_rows(grid: [Row]) -> Contents {
+  grid.filter(row => row.id is none and not row.is_deleted).map(row => some(shown_values(row)))
+}
+
+spec fn shown_values(row: Row) -> [Value] { row.cells.map(cell => cell.typed else cell.latest) }
 
 // Finds what would be wrong with the table after all the changes, which no order could mend.
 fn broken_constraints(columns: Columns, snapshot: Snapshot, changes: [Change]) -> List<Conflict> {

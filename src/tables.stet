@@ -48,7 +48,23 @@ pub type Write =
 pub type Snapshot = Map<RowId, List<Value>>
 
 pub fn snapshot_of(take rows: List<StoredRow>) -> Snapshot {
+  claim if rows.all_distinct(row => row.id) {
+    result.size == rows.size and every row in rows { result.get(row.id) == row.values }
+  }
+
   var snapshot = Snapshot()
-  for row in take rows { snapshot[row.id] = row.values }
+  for at, row in take rows {
+    invariant every id, _ in snapshot {
+      any done in (old rows)[..at] { done.id == id }
+    }
+
+    invariant if (old rows).all_distinct(done => done.id) {
+      snapshot.size == at
+        and every done in (old rows)[..at] { snapshot.get(done.id) == done.values }
+    }
+
+    snapshot[row.id] = row.values
+  }
+
   snapshot
 }
