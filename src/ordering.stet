@@ -181,6 +181,8 @@ fn Scheduler.write_after_blockers(edit self, first: Size) {
       update.is_started or not ((i == first and not waiting.has(i)) or (old @updates)[i].is_started)
     }
 
+    decreases (@holders.size, @unreached_count(waiting), waiting.size)
+
     @updates[index].is_started = true
     match @blocker_of(index) {
       // The blocker is itself waiting for this update, so they're in a cycle.
@@ -231,6 +233,8 @@ fn Scheduler.next_temporary(edit self) -> Value {
   claim old @temporary_count < temporary_number(result) <= @temporary_count
 
   loop {
+    decreases Int.max_value() - @temporary_count
+
     @temporary_count += 1
     candidate = Value.text("~{@temporary_count}")
     prove temporary_number(candidate) == @temporary_count by {
@@ -262,6 +266,8 @@ fn Scheduler.write(edit self, index: Size, take values: List<Value>) {
   @writes.push(:update(update.current[key_column], assignments))
   update.current = values
   for at, slot in update.leaving {
+    invariant @holders.size + Int(update.leaving[..at].any(left => (old @holders).has(left)))
+      <= old @holders.size
     invariant every other: Slot {
       @holders.get(other)
         == if update.leaving[..at].has(other) { none } else { (old @holders).get(other) }

@@ -74,6 +74,8 @@ fn plan_save(buffer: Buffer, snapshot: Snapshot) -> Plan {
     }
   }
 
+  claim terminates
+
   changes = buffer.rows.filter_map(row => row.change(snapshot))
   interference = buffer.rows.flat_map(row => row.interference(snapshot))
   faults = broken_constraints(buffer.columns, snapshot, changes)

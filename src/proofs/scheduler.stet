@@ -114,6 +114,12 @@ spec fn Scheduler.has_finished_all_but(self, waiting: [Size]) -> Bool {
   }
 }
 
+// The updates that aren't started, apart from one that's about to be.
+spec fn Scheduler.unreached_count(self, waiting: [Size]) -> Int {
+  is_starting = waiting.last() is some(index) and @updates.get(index)?.is_started == false
+  @updates.count(update => not update.is_started) - Int(is_starting)
+}
+
 // All that a write does to the scheduler.
 spec fn is_written(before: Scheduler, after: Scheduler, index: Size, values: [Value]) -> Bool {
   was = before.updates.get(index) else return false
@@ -134,6 +140,9 @@ spec fn is_written(before: Scheduler, after: Scheduler, index: Size, values: [Va
 spec fn is_moved(before: Scheduler, after: Scheduler, index: Size) -> Bool {
   index < before.updates.size
     and after.updates.size == before.updates.size
+    and after.holders.size
+        + Int(before.updates[index].leaving.any(slot => before.holders.has(slot)))
+      <= before.holders.size
     and (every other, update in after.updates {
       was = before.updates[other]
       update.wanted == was.wanted
