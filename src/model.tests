@@ -5,10 +5,10 @@
 import random
 import ./buffers { Buffer }
 import ./fixtures { add, contents, people_columns, set }
-import ./grids { Action, Sorting }
+import ./grids { Action, RowState, Sorting }
 import ./legacy { Table }
 import ./saving { Conflict, save }
-import ./tables { Assignment, Column, Columns, Slot, Value, Write, snapshot_of }
+import ./tables { Assignment, Column, Columns, Slot, Value, Write, snapshot_of, sorts_before }
 
 type Tag = Value
 type Rows = Map<Tag, List<Value>>
@@ -67,6 +67,12 @@ fn Model.laid_over(self, take rows: Rows) -> Rows {
   rows.filter((tag, _) => not @deleted.has(tag))
 }
 
+fn Model.state(self, tag: Tag) -> RowState {
+  if @deleted.has(tag) { return :deleted }
+  if @added.has(tag) { return :added }
+  if @typed.any((cell, _) => cell.0 == tag) { :edited } else { :unchanged }
+}
+
 fn Model.interference(self, stored: Rows) -> List<Conflict> {
   var found = List<Conflict>()
   for (tag, column), value in @seen {
@@ -106,6 +112,8 @@ type Trial {
   people: Table,
   buffer: Buffer,
   model: Model,
+  sorting: Sorting = Sorting { column: 0 },
+  order: List<Tag>? = none,  // This is none if the grid should just have been sorted.
 }
 
 // The table starts with one row fewer than there are values, so each column has one to spare.
@@ -121,7 +129,9 @@ fn Trial.start(take rng: random.Rng, editable: [Column], values: [Value]) -> Tri
   var people = Table.create(columns)
   people.apply(rows.map(row => Write.insert(row)))
   buffer = Buffer.open(columns, snapshot_of(people.rows()))
-  Trial { rng, columns, values, people, buffer, model: Model { loaded: by_tag(rows) } }
+  var trial = Trial { rng, columns, values, people, buffer, model: Model { loaded: by_tag(rows) } }
+  trial.check_order()
+  trial
 }
 
 fn Trial.any_column(edit self) -> Size { @rng.below(@columns.size - 1) }
@@ -192,6 +202,7 @@ fn Trial.check_save(edit self) {
     expect plan is :writes(_) and after == @model.laid_over(before)
     expect (plan == :writes([])) == (after == before)
     @model = Model { loaded: after }
+    @order = none
   } else {
     expect after == before
     expect plan is :conflicts(found) and counted(found) == counted(expected)
@@ -204,14 +215,17 @@ fn Trial.take_step(edit self, step: Int) {
       row = @any_row(step)
       @perform(add(row))
       @model.added[tag_of(row)] = row
+      if edit @order is some(tags) { tags.push(tag_of(row)) }
     }
     1 => {
-      column = @rng.below(@columns.size)
-      @perform(:sort(Sorting { column, is_descending: @rng.below(2) == 0 }))
+      @sorting = Sorting { column: @rng.below(@columns.size), is_descending: @rng.below(2) == 0 }
+      @perform(:sort(@sorting))
+      @order = none
     }
     2 | 3 => {
       @perform(:refresh)
       @model.refresh(by_tag(contents(@people)))
+      @order = none
     }
     4..=6 => @let_someone_else_write(step)
     7..=9 => @check_save()
@@ -221,6 +235,24 @@ fn Trial.take_step(edit self, step: Int) {
   live = @buffer.shown().filter(row => row.state is not :deleted).map(row => row.values)
   expected = @model.laid_over(@model.loaded)
   expect live.size == expected.size and by_tag(live) == expected
+  expect @buffer.shown().all(row => row.state == @model.state(tag_of(row.values)))
+  @check_order()
+}
+
+fn Trial.check_order(edit self) {
+  grid = @buffer.shown().map(row => row.values)
+  tags = grid.map(row => tag_of(row))
+  if @order is some(expected) {
+    expect tags == expected
+  } else {
+    for at in 1..grid.size { expect not belongs_above(grid[at], grid[at - 1], @sorting) }
+    @order = tags
+  }
+}
+
+fn belongs_above(a: [Value], b: [Value], sorting: Sorting) -> Bool {
+  if a[sorting.column] == b[sorting.column] { return sorts_before(a[0], b[0]) }
+  sorts_before(a[sorting.column], b[sorting.column]) != sorting.is_descending
 }
 
 test "the grid and every save agree with a plain model" (seed: u32) {
