@@ -16,11 +16,6 @@ pub fn slots_of(columns: Columns, values: [Value]) -> List<Slot> {
 
   var slots = List<Slot>()
   for column, value in values {
-    invariant slots.all_distinct(slot => slot)
-    invariant every slot: Slot {
-      slots.has(slot) == (slot.column < column and holds(columns, values, slot))
-    }
-
     if columns[column].is_unique and value is not :null { slots.push(Slot { column, value }) }
   }
 
@@ -155,7 +150,6 @@ fn Scheduler.write_all(edit self) {
   claim if @updates.is_empty() { @writes == old @writes }
 
   for index in 0..@updates.size {
-    invariant @updates.size == old @updates.size
     invariant every earlier in 0..index { @updates[earlier].is_started }
     invariant if is_ready { @is_sound() and @has_finished_all_but([]) }
 
@@ -176,7 +170,6 @@ fn Scheduler.write_after_blockers(edit self, first: Size) {
   while waiting.last() is some(index) {
     invariant if (old self).is_sound() { @is_sound() }
     invariant if (old self).has_finished_all_but([]) { @has_finished_all_but(waiting) }
-    invariant @updates.size == old @updates.size
     invariant every i, update in @updates {
       update.is_started or not ((i == first and not waiting.has(i)) or (old @updates)[i].is_started)
     }
@@ -217,12 +210,7 @@ fn Scheduler.park(edit self, index: Size) {
 
   temporary = @next_temporary()
   var parked = @updates[index].current
-  spec update = @updates[index]
-  for at, slot in @updates[index].leaving {
-    invariant is_parked(update.current, update.leaving[..at], temporary, parked)
-
-    parked[slot.column] = temporary
-  }
+  for slot in @updates[index].leaving { parked[slot.column] = temporary }
 
   proof if (old self).is_sound() { parking_is_free(old self, self, index, temporary, parked) }
   @write(index, parked)
@@ -237,10 +225,9 @@ fn Scheduler.next_temporary(edit self) -> Value {
 
     @temporary_count += 1
     candidate = Value.text("~{@temporary_count}")
-    prove temporary_number(candidate) == @temporary_count by {
-      int_reads_back(@temporary_count, 0)
-      unfold temporary_number(candidate)
-    }
+
+    // Its number can be read back, so it differs from every earlier one.
+    prove temporary_number(candidate) == @temporary_count
 
     if not @reserved.has(candidate) { return candidate }
   }

@@ -78,7 +78,6 @@ pub proof fn replay_joins(columns: Columns, start: Contents, first: [Write], sec
 
   if second.size > 0 {
     replay_joins(columns, start, first, second[..second.size - 1])
-    prove (first + second)[..first.size + second.size - 1] == first + second[..second.size - 1]
   }
 }
 
@@ -93,16 +92,11 @@ pub proof fn delete_goes_through(
   require replay(columns, start, writes) == rows, is_legal(columns, rows), 0 <= place < rows.size
   require rows[place] is not none, write is :delete(key) and key == cell_of(rows[place], key_column)
   claim replay(columns, start, writes + [write]) == rows.with_item_at(place, none)
-
-  key_finds_row(columns, rows, place)
-  prove is_legal(columns, rows.with_item_at(place, none))
 }
 
 pub proof fn front_is_legal(columns: Columns, front: Contents, back: Contents) {
   require is_legal(columns, front + back)
   claim is_legal(columns, front)
-
-  prove every place, row in front { (front + back)[place] == row }
 }
 
 pub proof fn inserts_go_through(
@@ -117,8 +111,6 @@ pub proof fn inserts_go_through(
 
   if added.last() is some(last) {
     earlier = added[..added.size - 1]
-    prove start + added == (start + earlier) + [last]
-    front_is_legal(columns, start + earlier, [last])
     inserts_go_through(columns, start, earlier, writes[..writes.size - 1])
   }
 }
@@ -130,8 +122,5 @@ pub proof fn two_holders(columns: Columns, rows: Contents, slot: Slot) {
     }
   }
 
-  if rows.size > 0 {
-    two_holders(columns, rows[..rows.size - 1], slot)
-    count_range(rows[..rows.size - 1], row => holds(columns, row, slot))
-  }
+  if rows.size > 0 { two_holders(columns, rows[..rows.size - 1], slot) }
 }

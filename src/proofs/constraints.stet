@@ -52,7 +52,6 @@ proof fn outcome_has(start: Contents, changes: [Change], row: [Value]) {
   claim outcome(start, changes).has(some(row)) == any change in changes { row_after(change) == row }
 
   inserted_has(changes, row)
-  if changed(start, changes).find(some(row)) is some(place) { changed_at(start, changes, place) }
   prove every change in changes {
     if place_changed(start, change) is some(place) {
       changed(start, changes)[place] == row_after(change)

@@ -99,10 +99,7 @@ proof fn keeps_gathering(before: Scheduler, after: Scheduler, start: Contents, c
       and not before.job.places.has(place))
   claim after.is_gathering(start)
 
-  prove tracks(after.updates, after.job.places, after.job.start, after.job.goal) by { cases change }
-  prove lists_what_is_left(after.columns, after.updates, after.holders) by { cases change }
-  prove is_covered(after.columns, start, after.reserved, 0)
-  prove is_covered(after.columns, after.job.goal, after.reserved, 0)
+  prove lists_what_is_left(after.columns, after.updates, after.holders)
 }
 
 proof fn gathered_is_sound(scheduler: Scheduler, start: Contents) {
@@ -111,6 +108,5 @@ proof fn gathered_is_sound(scheduler: Scheduler, start: Contents) {
   claim scheduler.is_sound() and scheduler.has_finished_all_but([])
 
   job = scheduler.job
-  prove is_legal(scheduler.columns, job.start)
   prove lists_every_blocker(scheduler.columns, scheduler.holders, job.places, job.start, job.goal)
 }

@@ -16,11 +16,6 @@ spec fn is_change_of(row: Row, snapshot: Snapshot, change: Change?) -> Bool {
   row_before(made) == stored and row_after(made) == wanted and wanted != stored
 }
 
-proof fn change_is_wanted(row: Row, snapshot: Snapshot) {
-  require every _, stored in snapshot { stored.size == row.cells.size }
-  claim if row.change(snapshot) returns change { is_change_of(row, snapshot, change) }
-}
-
 // What's known of the changes of the first rows of a grid.
 spec fn are_changes_of(grid: [Row], snapshot: Snapshot, changes: [Change]) -> Bool {
   start = contents_of(snapshot)
@@ -51,25 +46,14 @@ proof fn one_more_row(
   claim are_changes_of(grid + [row], snapshot, longer)
 
   start = contents_of(snapshot)
-  prove every entry in snapshot.entry_list() {
-    row_with_id(grid + [row], entry.key)
-      == if row.id == entry.key { some(row) } else { row_with_id(grid, entry.key) }
-  }
 
   if snapshot.entry_list().find_where(entry => row.id == entry.key) is some(place) {
     stored = snapshot.entry_list()[place].value
-    prove edited_rows(grid, snapshot)[place] == stored
     prove edited_rows(grid + [row], snapshot)
       == edited_rows(grid, snapshot).with_item_at(place, edited_row(row, stored))
     key_finds_row(columns, start, place)
-    prove if change is some(one) { place_changed(start, one) == place }
-    prove changed(start, longer) == edited_rows(grid + [row], snapshot)
-  } else {
-    prove edited_rows(grid + [row], snapshot) == edited_rows(grid, snapshot)
-    prove changed(start, longer) == changed(start, changes)
   }
 
-  prove inserted(longer) == added_rows(grid + [row])
   prove can_be_made(start, longer)
 }
 
@@ -84,7 +68,6 @@ proof fn changes_are_wanted(columns: Columns, grid: [Row], snapshot: Snapshot) {
   if grid.last() is some(last) {
     earlier = grid[..grid.size - 1]
     changes_are_wanted(columns, earlier, snapshot)
-    change_is_wanted(last, snapshot)
     one_more_row(
       columns,
       earlier,
@@ -93,7 +76,6 @@ proof fn changes_are_wanted(columns: Columns, grid: [Row], snapshot: Snapshot) {
       last,
       last.change(snapshot),
     )
-    prove earlier + [last] == grid
   }
 }
 
@@ -102,10 +84,7 @@ proof fn faults_make_illegal(columns: Columns, rows: Contents, faults: [Conflict
   require every conflict: Conflict { faults.has(conflict) == is_fault_of(columns, rows, conflict) }
   claim faults.is_empty() == is_legal(columns, rows)
 
-  if faults.first() is some(fault) {
-    prove is_fault_of(columns, rows, fault)
-    if fault is :duplicate(slot) { two_holders(columns, rows, slot) }
-  } else {
+  if faults.is_empty() {
     prove every row in rows {
       if row is some(values) { not is_fault_of(columns, rows, :null_key(values)) }
     }
@@ -118,7 +97,6 @@ proof fn faults_make_illegal(columns: Columns, rows: Contents, faults: [Conflict
       }
     } by {
       prove not is_fault_of(columns, rows, :duplicate(slot))
-      two_holders(columns, rows, slot)
     }
   }
 }

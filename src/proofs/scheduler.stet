@@ -183,12 +183,6 @@ proof fn unblocked_is_free(scheduler: Scheduler, index: Size) {
   }
 
   claim scheduler.is_free_for(index, scheduler.updates[index].wanted)
-
-  wanted = scheduler.updates[index].wanted
-  place = scheduler.job.places[index]
-  prove scheduler.job.goal[place] == wanted
-  prove is_free_in(scheduler.columns, scheduler.rows(), place, wanted)
-  prove is_free_in(scheduler.columns, scheduler.job.goal, place, wanted)
 }
 
 spec fn is_parked(current: [Value], leaving: [Slot], temporary: Value, parked: [Value]) -> Bool {
@@ -220,7 +214,5 @@ proof fn parking_is_free(
     }
   }
 
-  prove is_free_in(columns, before.rows(), place, parked)
   prove is_free_in(columns, before.job.goal, place, parked)
-  prove is_row_covered(columns, parked, after.reserved, after.temporary_count)
 }
