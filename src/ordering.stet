@@ -72,20 +72,8 @@ pub fn order_writes(columns: Columns, snapshot: Snapshot, changes: [Change]) -> 
     scheduler.job = proof_only(scheduler.job.with_change(start, change))
     prove changes[..at + 1][..at] == changes[..at]
     proof if is_possible {
-      if place_changed(start, change) is some(place) {
-        is_untouched(start, changes[..at], place)
-        if change is :delete(_) {
-          delete_goes_through(
-            columns,
-            start,
-            earlier_deletes,
-            earlier.job.start,
-            place,
-            deletes[deletes.size - 1],
-          )
-        }
-      }
-
+      is_still_untouched(start, changes, at)
+      keeps_deleting(columns, start, earlier.job, change, earlier_deletes, deletes)
       keeps_gathering(earlier, scheduler, start, change)
     }
   }

@@ -58,6 +58,42 @@ proof fn is_untouched(start: Contents, changes: [Change], place: Int) {
   if changes.size > 0 { is_untouched(start, changes[..changes.size - 1], place) }
 }
 
+// No earlier change has touched the row that this one is of.
+spec fn Job.is_open_to(self, start: Contents, change: Change) -> Bool {
+  place = place_changed(start, change) else return change is :insert(_)
+  @start.size == start.size and @start[place] == start[place] and not @places.has(place)
+}
+
+proof fn is_still_untouched(start: Contents, changes: [Change], at: Int) {
+  require can_be_made(start, changes), 0 <= at < changes.size
+  claim job_for(start, changes[..at]).is_open_to(start, changes[at])
+
+  if place_changed(start, changes[at]) is some(place) { is_untouched(start, changes[..at], place) }
+}
+
+proof fn keeps_deleting(
+  columns: Columns,
+  start: Contents,
+  job: Job,
+  change: Change,
+  before: [Write],
+  after: [Write],
+) {
+  require is_legal(columns, start), job.is_open_to(start, change), job.goal.size == start.size
+  require replay(columns, start, before) == job.start
+  require if change is :delete(row) {
+    after == before + [Write.delete(cell_of(row, key_column))]
+  } else {
+    after == before
+  }
+
+  claim replay(columns, start, after) == job.with_change(start, change).start
+
+  if change is :delete(_) and place_changed(start, change) is some(place) {
+    delete_goes_through(columns, start, before, job.start, place, after[before.size])
+  }
+}
+
 // All that taking in one change does to the scheduler.
 spec fn is_taken_in(before: Scheduler, after: Scheduler, start: Contents, change: Change) -> Bool {
   after.columns == before.columns
@@ -93,10 +129,7 @@ proof fn keeps_gathering(before: Scheduler, after: Scheduler, start: Contents, c
   require is_legal(before.columns, start),
     before.is_gathering(start),
     is_taken_in(before, after, start, change)
-  require change is :insert(_)
-    or (place_changed(start, change) is some(place)
-      and before.job.start[place] == start[place]
-      and not before.job.places.has(place))
+  require before.job.is_open_to(start, change)
   claim after.is_gathering(start)
 
   prove lists_what_is_left(after.columns, after.updates, after.holders)
