@@ -69,22 +69,47 @@ any of them.
 
 ## What's proved
 
-These are proved of the new buffer, for calls that don't panic.
+These are proved of the new buffer and the comparison, for calls that don't panic. The numbers are
+those of the rules in NOTES.md.
 
-- A row that's added and then deleted comes to no change. An edited row's change has what was
-  typed, and the table's own values in its other cells.
-- Typing in a cell, even a key, touches no other cell or row. Sorting moves rows whole. Refreshing
-  loses no edit, moves none to another row, and remembers what each edited cell held at first.
-- If the rows that a save reads show that someone else changed an edited cell, it finds a conflict.
-  A save with conflicts doesn't write to the table, and keeps every edit. Any other save sends the
-  table one transaction, of just the writes that it returns.
-- Given the two final tables by key, every row that differs is found, and no other.
+- **Editing (2, 4).** Typing, deleting and reverting reach the row that they name, and no other.
+  Typing, even in a key, touches no other cell. An added row has the values given, and null in its
+  other cells. An action is refused only if its row is missing or deleted, and then changes nothing.
+- **Sorting and refreshing (2, 3).** Sorting moves rows whole. Refreshing takes in every row that it
+  reads, loses no edit, moves none to another row, and remembers what each edited cell held at
+  first. The grid never has a stored row twice.
+- **Conflicts (3, 5).** A save reports each edited cell that someone else has changed, each edited
+  row that they've deleted, and each duplicate or null key that it would leave. It reports nothing
+  else, and if there are none of those, it has no conflict.
+- **Writes (1, 4, 5).** The table takes each of a save's writes in turn, however the rows trade
+  their unique values. It ends up with the values that were typed, with the added rows and without
+  the deleted ones. Every other cell is as it was, so no temporary value is left. A row that's added
+  and then deleted is never inserted, and a save that changes nothing has no writes. Planning a save
+  never loops forever.
+- **Saving (6).** A save with conflicts doesn't write to the table, and keeps every edit. Any other
+  save sends the table one transaction, of just the writes that it returns, and leaves no edits.
+- **Comparing (7).** Given the rows of the two final tables, every row that differs is found, and no
+  other.
+
+**The proofs stop at the Go code.** They take it that the rows read from the table have different
+ids, a cell for each column, no null key and no duplicate in a unique column. "The table" in the
+proofs about writes is `replay` in src/replaying.stet, a short description of the Go table. The
+command panics if the real one ever refuses a write of the new buffer's, or gives it a row of the
+wrong width.
+
+`stet prove --list-claims` prints the claims. The longer proofs are in src/proofs/.
 
 ## What's only tested
 
-- Turning changes into ordered writes, and finding duplicate or null keys. The Go table also checks
-  each write as it runs, and the command panics if it refuses one of the new buffer's.
-- The code that joins the proved parts: passing each step to its row, and reading the tables for a
-  save or the final comparison. Random sessions are compared with a plain model after every step.
-- All of the Go code, including its rollback and its hidden ids.
-- The order of a sort, reading sessions and printing reports.
+- That the Go table does what `replay` says, undoes a refused transaction, and keeps each row's
+  hidden id. Random transactions are compared with a plain table, and that with `replay`
+  (src/replaying.tests).
+- The old buffer. Random sessions, with someone else writing, are compared with a plain model after
+  every step (src/old_model.tests).
+- Whole sessions of the new buffer on the real table, including that a refresh reads that table, the
+  grid's order and states, that no conflict is listed twice, and that nothing panics. They're
+  compared with a plain model too, with up to five unique columns (src/model.tests).
+- Passing each line of a session to both sides, and reading their final tables
+  (src/comparing.tests).
+- That a chain of keys needs no extra write, and a cycle just one.
+- Reading sessions and printing reports.
