@@ -84,7 +84,11 @@ proof fn faults_make_illegal(columns: Columns, rows: Contents, faults: [Conflict
   require every conflict: Conflict { faults.has(conflict) == is_fault_of(columns, rows, conflict) }
   claim faults.is_empty() == is_legal(columns, rows)
 
-  if faults.is_empty() {
+  if faults.first() is some(fault) {
+    // Any one fault shows that the rows aren't legal.
+    prove is_fault_of(columns, rows, fault)
+    if fault is :duplicate(slot) { two_holders(columns, rows, slot) }
+  } else {
     prove every row in rows {
       if row is some(values) { not is_fault_of(columns, rows, :null_key(values)) }
     }
