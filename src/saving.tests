@@ -46,6 +46,18 @@ test "an edit doesn't pass to an identical row that replaced its own" {
   expect save(edit buffer, edit people) == :conflicts([:interference(:row_deleted(:number(1)))])
 }
 
+test "typing a cell back doesn't hide that a refresh found its row deleted" {
+  var people = table_of([ann, bo])
+  var buffer = buffer_after([set(0, name_column, :text("Anna")), :delete(1)], people)
+  people.apply([:delete(:number(1))])
+  for action in [Action.refresh, set(0, name_column, :text("Ann"))] {
+    buffer.perform(action, () => snapshot_of(people.rows()))
+  }
+
+  expect save(edit buffer, edit people) == :conflicts([:interference(:row_deleted(:number(1)))])
+  expect contents(people) == [bo]
+}
+
 test "each duplicate and null key is reported once, including a clash with a row not yet seen" {
   var people = table_of([ann])
   actions = [set(0, email_column, :text("bo@x")), add(cy), add(cy), add(cy), :add([])]
