@@ -175,6 +175,14 @@ pub spec fn is_overtaken(row: Row, snapshot: Snapshot) -> Bool {
   }
 }
 
+// Once a refresh has found a conflict, nothing that's typed can hide it from the save.
+pub proof fn typing_hides_no_conflict(row: Row, snapshot: Snapshot, typed: Assignment, after: Row) {
+  claim if is_overtaken(row, snapshot)
+      and is_typed_in(row.refreshed(snapshot), after, typed.column, typed.value) {
+    is_overtaken(after, snapshot)
+  }
+}
+
 // One report for each such cell, from left to right, or one for the row if it's gone.
 pub spec fn interference_with(row: Row, snapshot: Snapshot) -> [Interference] {
   id = row.id else return []
