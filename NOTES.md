@@ -2,7 +2,7 @@
 
 ## Open questions
 - **Is it a conflict if someone else changed an edited cell to the very value that I typed?** It is, as the spec makes no exception. Two people who each take a stock of 10 down to 9 would otherwise lose a sale.
-- **Is a cell still edited once it's typed back to its first value?** It isn't, so it's neither written nor a conflict. But if a refresh has already found someone else's change to it, it stays edited and in conflict until its row is reverted.
+- **Is a cell still edited once it's typed back to its first value?** It isn't, so it's neither written nor a conflict. But if a refresh has already found that someone else changed it or deleted its row, it stays edited and in conflict, whatever I type.
 - **Does deleting a row edit its cells?** It does, so someone else's change to any of them is a conflict.
 - **Has a cell changed if someone else changed it and then changed it back?** It hasn't. Only values are compared.
 

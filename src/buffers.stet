@@ -102,11 +102,14 @@ spec fn has_edits_of(grid: [Row], other_grid: [Row]) -> Bool {
   }
 }
 
-// The grid has every row of the table as it is now, and any other row has edits.
+// The grid has every row of the table as it is now. Any that has left it has edits, and is marked.
 spec fn is_up_to_date(grid: [Row], snapshot: Snapshot) -> Bool {
   (every id, stored in snapshot {
     any row in grid { row.id == id and has_read(row, stored) }
-  }) and every row in grid { row.has_edits() or (row.id is some(id) and snapshot.has(id)) }
+  })
+    and every row in grid {
+      if row.id is some(id) and not snapshot.has(id) { row.has_edits() and row.is_gone }
+    }
 }
 
 pub spec fn is_freshly_loaded(grid: [Row], snapshot: Snapshot) -> Bool {

@@ -20,6 +20,7 @@ type Model {
   loaded: Rows,
   added: Rows = Map(),
   deleted: Set<Tag> = Set(),
+  missing: List<Tag> = [],  // The loaded rows that the last refresh didn't find.
   typed: Map<(Tag, Int), Value> = Map(),
   seen: Map<(Tag, Int), Value> = Map(),  // What each edited or deleted cell held beforehand.
 }
@@ -32,7 +33,7 @@ fn Model.set(edit self, tag: Tag, column: Int, value: Value) {
 
   @typed[(tag, column)] = value
   if not @seen.has((tag, column)) { @seen[(tag, column)] = @loaded[tag][column] }
-  if @seen[(tag, column)] == value and @loaded[tag][column] == value {
+  if @seen[(tag, column)] == value and @loaded[tag][column] == value and not @missing.has(tag) {
     @typed.swap_remove((tag, column))
     @seen.swap_remove((tag, column))
   }
@@ -55,6 +56,7 @@ fn Model.revert(edit self, tag: Tag) {
 fn Model.refresh(edit self, stored: Rows) {
   edited = @seen.keys().map(cell => cell.0)
   @loaded.retain((tag, _) => edited.has(tag))
+  @missing = @loaded.keys().filter(tag => not stored.has(tag))
   for tag, row in stored { @loaded[tag] = row }
 }
 

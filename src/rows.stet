@@ -17,6 +17,7 @@ pub data Row {
   id: RowId?,  // This is none for a row that the user added.
   cells: List<Cell>,
   is_deleted: Bool = false,
+  is_gone: Bool = false,  // The last refresh found that someone else had deleted it.
 }
 
 // The net effect of a row's edits. `before` is what the table holds now.
@@ -33,7 +34,8 @@ pub spec fn shows(row: Row, values: [Value]) -> Bool {
 }
 
 pub spec fn has_read(row: Row, stored: [Value]) -> Bool {
-  row.cells.size == stored.size
+  not row.is_gone
+    and row.cells.size == stored.size
     and every column, cell in row.cells { cell.latest == stored[column] }
 }
 
@@ -81,14 +83,18 @@ pub fn Row.shown(self) -> ShownRow {
 }
 
 // Typing a cell's first value again undoes its edit, unless a refresh has found that someone else
-// changed it. The grid would then show their value in place of what was just typed.
+// changed it or deleted its row. That's a conflict, which the save has yet to report.
 pub fn Row.set(edit self, column: Size, value: Value) {
   require column < @cells.size
 
   claim is_typed_in(old self, self, column, value)
 
   edit cell = @cells[column]
-  cell.typed = if value == cell.seen and value == cell.latest { none } else { value }
+  cell.typed = if value == cell.seen and value == cell.latest and not @is_gone {
+    none
+  } else {
+    value
+  }
 }
 
 // The cell shows the value, and is edited unless it has held that all along. Nothing else changes.
@@ -96,11 +102,12 @@ pub spec fn is_typed_in(before: Row, after: Row, column: Int, value: Value) -> B
   was = before.cells.get(column) else return false
   now = after.cells.get(column) else return false
   (now.typed else now.latest) == value
-    and (now.typed is none) == (value == was.seen and value == was.latest)
+    and (now.typed is none) == (value == was.seen and value == was.latest and not before.is_gone)
     and now.seen == was.seen
     and now.latest == was.latest
     and after.id == before.id
     and after.is_deleted == before.is_deleted
+    and after.is_gone == before.is_gone
     and after.cells.size == before.cells.size
     and every other, cell in after.cells { other == column or cell == before.cells[other] }
 }
@@ -115,6 +122,7 @@ pub fn Row.revert(edit self) {
 
 pub spec fn is_reverted(before: Row, after: Row) -> Bool {
   if after.id != before.id or after.cells.size != before.cells.size { return false }
+  if after.is_gone != before.is_gone { return false }
   if before.id is none { return after.is_deleted }
 
   not after.is_deleted and every column, cell in after.cells {
@@ -131,8 +139,10 @@ pub fn Row.refreshed(self, snapshot: Snapshot) -> Row {
     has_read(result, stored)
   }
 
+  claim if @id is some(id) { result.is_gone == not snapshot.has(id) }
+
   id = @id else return self
-  stored = snapshot.get(id) else return self
+  stored = snapshot.get(id) else return Row { ..self, is_gone: true }
   cells = List.filled_by(@cells.size, column => {
     if @is_at_stake(column) {
       Cell { ..@cells[column], latest: stored[column] }
@@ -177,9 +187,8 @@ pub spec fn is_overtaken(row: Row, snapshot: Snapshot) -> Bool {
 
 // Once a refresh has found a conflict, nothing that's typed can hide it from the save.
 pub proof fn typing_hides_no_conflict(row: Row, snapshot: Snapshot, typed: Assignment, after: Row) {
-  claim if is_overtaken(row, snapshot)
-      and is_typed_in(row.refreshed(snapshot), after, typed.column, typed.value) {
-    is_overtaken(after, snapshot)
+  claim if is_overtaken(row, snapshot) and row.refreshed(snapshot) returns found {
+    if is_typed_in(found, after, typed.column, typed.value) { is_overtaken(after, snapshot) }
   }
 }
 
