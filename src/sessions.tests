@@ -74,6 +74,12 @@ test mistake_in {
   "other update id=1 set"       => "2: expected set COLUMN=VALUE"
 }
 
+test "a comment that touches a word isn't taken for data" {
+  message = "put a space before a comment, or quote text that has --"
+  expect mistake_in(each("set #1 name=8--sold", "row 1 null--unknown")) == "2: {message}"
+  expect parse("columns id name-- the people") fails Mistake { line: 1, .. }
+}
+
 test "a damaged session is read or refused, without a panic" (position: u16, new_byte: u8?) {
   var bytes = copy sample.bytes
   index = Int(position) % bytes.size
