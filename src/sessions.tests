@@ -80,6 +80,19 @@ test "a comment that touches a word isn't taken for data" {
   expect parse("columns id name-- the people") fails Mistake { line: 1, .. }
 }
 
+test "a comment never changes what a session says" (remark: Text) {
+  var lines = sample.lines().map(line => copy line)
+  at = each(0..lines.size)
+  gap = each("", " ", "\t")
+  lines[at] += "{gap}--{remark.replace("\n", "").replace("\r", "")}"
+  session = parse(lines.join("\n")) catch e {
+    expect gap == "" and e.line == at + 1
+    return
+  }
+
+  expect session == parse(sample)
+}
+
 test "a damaged session is read or refused, without a panic" (position: u16, new_byte: u8?) {
   var bytes = copy sample.bytes
   index = Int(position) % bytes.size
