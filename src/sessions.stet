@@ -17,7 +17,7 @@ pub fn parse(text: Str) -> Session {
   for index, line in text.trim_prefix("\u{feff}").lines() {
     var reader = LineReader {
       line: index + 1,
-      scanner: scan.new(line, scan.Comments { line: "--" }),
+      scanner: scan.new(line, scan.Comments { line: comment_mark }),
     }
 
     if reader.has_more() { draft.read(edit reader) }
@@ -28,6 +28,7 @@ pub fn parse(text: Str) -> Session {
   Session { columns, rows: draft.rows, steps: draft.steps }
 }
 
+const comment_mark = "--"
 const columns_come_first = "a session begins with its columns, as in: columns id name"
 
 type Draft { columns: List<Column> = [], rows: List<StartingRow> = [], steps: List<Step> = [] }
@@ -59,8 +60,15 @@ fn LineReader.mistake(self, take message: Text) -> Mistake { Mistake { line: @li
 // Skips spaces and any comment.
 fn LineReader.has_more(edit self) -> Bool { @scanner.skip_to_token() is not none }
 
+// In a--b, the dashes could begin a comment or be part of the text, so neither is guessed.
 fn LineReader.word(edit self) -> Text {
-  if @has_more() { @scanner.eat_until_one_of(word_ends) } else { "" }
+  if not @has_more() { return "" }
+  word = @scanner.eat_until_one_of(word_ends)
+  if word.contains(comment_mark) {
+    fail @mistake("put a space before a comment, or quote text that has {comment_mark}")
+  }
+
+  word
 }
 
 fn LineReader.command(edit self, word: Str, columns: [Column]) -> Command {
