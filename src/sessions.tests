@@ -93,6 +93,11 @@ test "a comment never changes what a session says" (remark: Text) {
   expect session == parse(sample)
 }
 
+test "a stray CR neither turns a number into text nor hides steps in a comment" {
+  expect mistake_in(each("add id=2\r\r\n", "-- Add one.\radd id=2\rsave\r"))
+    == "2: a line has to end with LF or CR LF, and have no other CR"
+}
+
 test "a damaged session is read or refused, without a panic" (position: u16, new_byte: u8?) {
   var bytes = copy sample.bytes
   index = Int(position) % bytes.size
