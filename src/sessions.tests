@@ -98,6 +98,19 @@ test "a stray CR neither turns a number into text nor hides steps in a comment" 
     == "2: a line has to end with LF or CR LF, and have no other CR"
 }
 
+test "the way that a line ends never changes what a session says" {
+  var lines = sample.lines().map(line => "{line}\n")
+  at = each(0..lines.size)
+  ending = each("\r\n", " \t\r\n", "\r", "\r\r\n", "\r \n", " -- A remark.\r")
+  lines[at] = lines[at].replace("\n", ending)
+  session = parse(lines.join("")) catch e {
+    expect ending.trim_suffix("\r\n").has('\r') and e.line == at + 1
+    return
+  }
+
+  expect session == parse(sample)
+}
+
 test "a damaged session is read or refused, without a panic" (position: u16, new_byte: u8?) {
   var bytes = copy sample.bytes
   index = Int(position) % bytes.size
