@@ -46,7 +46,8 @@ any differ, and with 2 if a session can't be read or has a mistake.
 ## Sessions
 
 A session gives its table and then its steps, one on each line. `--` begins a comment. It's a
-mistake straight after a bare word, so put a space before it, or quote text that has it.
+mistake straight after a bare word, so put a space before it, or quote text that has it. Lines end
+with LF or CR LF, and any other CR is a mistake.
 
 | Line | Meaning |
 |-|-|

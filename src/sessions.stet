@@ -20,6 +20,10 @@ pub fn parse(text: Str) -> Session {
       scanner: scan.new(line, scan.Comments { line: comment_mark }),
     }
 
+    if line.has('\r') {
+      fail reader.mistake("a line has to end with LF or CR LF, and have no other CR")
+    }
+
     if reader.has_more() { draft.read(edit reader) }
     if reader.has_more() { fail reader.mistake("expected the end of the line") }
   }

@@ -99,7 +99,8 @@ test "a stray CR neither turns a number into text nor hides steps in a comment" 
 }
 
 test "the way that a line ends never changes what a session says" {
-  var lines = sample.lines().map(line => "{line}\n")
+  // The space keeps a CR from pairing with the LF of a blank line below it.
+  var lines = sample.lines().map(line => " {line}\n")
   at = each(0..lines.size)
   ending = each("\r\n", " \t\r\n", "\r", "\r\r\n", "\r \n", " -- A remark.\r")
   lines[at] = lines[at].replace("\n", ending)
