@@ -59,6 +59,9 @@ test mistake_in {
   "row 9223372036854775808 Ann" => "2: 9223372036854775808 doesn't fit in 64 bits, so quote it as text"
   "row -9223372036854775808 -"  => "none"
   `row 1 "Ann\"`                => "2: quoted text has to be a JSON string"
+  `row 1 "\ud83d"`              => "2: quoted text has half of a surrogate pair"
+  `row 1 "\ude00\ud83d"`        => "2: quoted text has half of a surrogate pair"
+  `row 1 "\\ud83d\ud83d\ude00"` => "none"
   "commit"                      => `2: "commit" isn't a step`
   "save now"                    => "2: expected the end of the line"
   "delete 1"                    => "2: expected a row of the grid, such as #1"
