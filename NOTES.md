@@ -21,6 +21,7 @@
 - A save reports all its conflicts at once. Each changed cell has its own, under the key that the table now has for its row. A row that someone else deleted has one, under the key that the grid last read.
 - The grid starts in the order of its keys. A sort, a refresh and a save that goes through each apply the latest sort, with ties in the order of their keys. Nothing else moves a row.
 - Null sorts first, then numbers, and then text by its bytes. The number 1 and the text "1" are different values.
+- Quoted text with half of a surrogate pair, such as `"\ud83d"`, is a mistake.
 - A deleted row takes no action but a revert. Reverting an added row deletes it, and any other row goes back to what the grid last read.
 - When the old buffer refreshes, a row with edits stays as it is, and hides whichever stored row now has the key that it was loaded with.
 - Each side counts `#N` in its own grid. If the two rows there show different keys, the report says so.

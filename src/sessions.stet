@@ -204,6 +204,7 @@ fn LineReader.quoted(edit self) -> Text {
     if char == '\\' { _ = @scanner.next() }
   }
 
-  json.try_decode<Text>(@scanner.text_since(start))
-    else fail @mistake("quoted text has to be a JSON string")
+  source = @scanner.text_since(start)
+  if json.has_lone_surrogate(source) { fail @mistake("quoted text has half of a surrogate pair") }
+  json.try_decode<Text>(source) else fail @mistake("quoted text has to be a JSON string")
 }
