@@ -48,3 +48,15 @@ expect_exit 1 "$PROGRAM" large
 expect_text out 'new: saved with 100,001 writes'
 expect_text out '100,000 final rows differ'
 expect_text out 'new: id=1 name="name100000"'
+
+# This takes a few seconds, but minutes if each revert goes over all the earlier edits.
+awk 'BEGIN {
+  steps = 300000
+  print "columns id name\nadd id=1"
+  for (n = 1; n <= steps; n++) print "set #1 name=" n
+  for (n = 1; n <= steps; n++) print "revert #1"
+  print "save"
+}' > long
+expect_exit 0 timeout 90 "$PROGRAM" long
+expect_text out 'old: saved with 0 writes'
+expect_text out 'new: saved with 0 writes'
