@@ -49,14 +49,20 @@ expect_text out 'new: saved with 100,001 writes'
 expect_text out '100,000 final rows differ'
 expect_text out 'new: id=1 name="name100000"'
 
-# This takes a few seconds, but minutes if each revert goes over all the earlier edits.
-awk 'BEGIN {
-  steps = 300000
-  print "columns id name\nadd id=1"
-  for (n = 1; n <= steps; n++) print "set #1 name=" n
-  for (n = 1; n <= steps; n++) print "revert #1"
-  print "save"
-}' > long
-expect_exit 0 timeout 90 "$PROGRAM" long
-expect_text out 'old: saved with 0 writes'
-expect_text out 'new: saved with 0 writes'
+# Types in a row many times, and then repeats some steps as often. No step's time may grow with the
+# edits before it. If one's does, this takes minutes and not seconds.
+expect_quick() {
+  awk -v rounds="$1" -v row="$2" -v steps="$3" 'BEGIN {
+    print "columns id name\n" row
+    for (n = 1; n <= rounds; n++) print "set #1 name=" n
+    for (n = 1; n <= rounds; n++) print steps
+    print "revert #1\nsave"
+  }' > long
+  expect_exit 0 timeout 90 "$PROGRAM" long
+  expect_text out 'old: saved with 0 writes'
+  expect_text out 'new: saved with 0 writes'
+}
+
+expect_quick 300000 'add id=1' 'revert #1'
+expect_quick 300000 'row 1 Ann' 'delete #1\nrevert #1'
+expect_quick 100000 'row 1 Ann' 'sort name\nrefresh'
