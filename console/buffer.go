@@ -110,7 +110,7 @@ func (b *Buffer) Revert(position int) error {
 		b.log[entry] = nil
 	}
 	if row.loaded == nil {
-		row.State = Deleted
+		row.State, row.entries = Deleted, nil
 	} else {
 		*row = *loadedRow(row.loaded)
 	}
