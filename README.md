@@ -41,7 +41,7 @@ Give it any number of session files, or one session on standard input.
       new: id=2 name="Ann"
 
 There are more in examples/. Like diff, it exits with 0 if the final rows are the same, with 1 if
-any differ, and with 2 if a session can't be read or has a mistake.
+any differ, and with 2 if a session can't be read or has a mistake, or its report can't be printed.
 
 ## Sessions
 

@@ -33,6 +33,16 @@ diff expected out
 expect_exit 0 "$PROGRAM" < in
 diff expected out
 
+printf 'columns id\nadd\nset #1 id=1\nsave\n' > differing
+expect_exit 1 "$PROGRAM" < differing
+expect_exit 1 "$PROGRAM" differing in
+expect_exit 2 "$PROGRAM" < /dev/null
+expect_text err 'standard input: line 1:'
+
+# A report that can't be printed doesn't pass for "the same".
+expect_exit 2 sh -c '"$PROGRAM" in >&-'
+expect_text err 'the output is incomplete'
+
 expect_exit 2 "$PROGRAM" missing
 expect_text err 'no such file or folder'
 
