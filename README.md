@@ -113,5 +113,6 @@ wrong width.
   compared with a plain model too, with up to five unique columns (src/model.tests).
 - Passing each line of a session to both sides, and reading their final tables
   (src/comparing.tests).
-- That a chain of keys needs no extra write, and a cycle just one.
+- That edits are combined. A changed row gets one write, or two if it's in a cycle, and they name
+  only the cells that change (src/model.tests). A single cycle needs just one extra write.
 - Reading sessions and printing reports.

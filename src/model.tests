@@ -195,6 +195,54 @@ fn counted(conflicts: [Conflict]) -> Map<Conflict, Int> {
   Map.of(conflicts, conflict => (conflict, conflicts.count(other => other == conflict)))
 }
 
+// The other rows that have a unique value which this one wants.
+fn rows_in_way(tag: Tag, before: Rows, after: Rows, columns: Columns) -> List<Tag> {
+  wanted = after.get(tag) else return []
+  var found = List<Tag>()
+  for other, row in before {
+    for column, value in row {
+      is_wanted = columns[column].is_unique and value is not :null and value == wanted[column]
+      if is_wanted and other != tag { found.push(other) }
+    }
+  }
+
+  found
+}
+
+fn is_in_cycle(tag: Tag, before: Rows, after: Rows, columns: Columns) -> Bool {
+  var reached = Set.of([tag])
+  for _ in 0..before.size {
+    reached = Set.of(reached.keys().flat_map(from => rows_in_way(from, before, after, columns)))
+    if reached.has(tag) { return true }
+  }
+
+  false
+}
+
+// Each changed row gets one write, or two if it's in a cycle, which name only cells that change.
+fn check_combined(writes: [Write], before: Rows, after: Rows, columns: Columns) {
+  var rows = before.values(), updated = List<Tag>()
+  for write in writes {
+    match write {
+      :insert(values) => expect not before.has(tag_of(values)) and after[tag_of(values)] == values
+      :delete(key) => rows.retain(row => row[0] != key)
+      :update(key, assignments) => {
+        edit row = rows.first_where(stored => stored[0] == key) else panic("the row is stored")
+        updated.push(tag_of(row))
+        for cell in assignments {
+          expect before[tag_of(row)][cell.column] != after[tag_of(row)][cell.column]
+          row[cell.column] = cell.value
+        }
+      }
+    }
+  }
+
+  for tag in updated {
+    most_writes = if is_in_cycle(tag, before, after, columns) { 2 } else { 1 }
+    expect after[tag] != before[tag] and updated.count(other => other == tag) <= most_writes
+  }
+}
+
 fn Trial.check_save(edit self) {
   before = by_tag(contents(@people))
   plan = save(edit @buffer, edit @people)
@@ -203,6 +251,7 @@ fn Trial.check_save(edit self) {
   if expected.is_empty() {
     expect plan is :writes(_) and after == @model.laid_over(before)
     expect (plan == :writes([])) == (after == before)
+    if plan is :writes(writes) { check_combined(writes, before, after, @columns) }
     @model = Model { loaded: after }
     @order = none
   } else {
