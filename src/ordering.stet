@@ -228,6 +228,9 @@ fn Scheduler.write(edit self, index: Size, take values: List<Value>) {
     write_stays_sound(old self, self, index, values)
   }
 
+  claim @writes.last() is some(:update(_, cells))
+    and every cell in cells { (old @updates)[index].current.get(cell.column) != cell.value }
+
   edit update = @updates[index]
   var assignments = List<Assignment>()
   for column, value in values {
