@@ -2,15 +2,17 @@
 
 ## Open questions
 - **Is it a conflict if someone else changed an edited cell to the very value that I typed?** It is, as the spec makes no exception. Two people who each take a stock of 10 down to 9 would otherwise lose a sale.
-- **Is a cell still edited once it's typed back to its first value?** It isn't, so it's neither written nor a conflict. But if a refresh has already found that someone else changed it or deleted its row, it stays edited and in conflict, whatever I type.
+- **Is a cell still edited once it's typed back to its first value?** It isn't, so it's neither written nor a conflict, and any change that someone else has made to it stands, even one that a save has reported. But if a refresh has already found that someone else changed it or deleted its row, it stays edited and in conflict, whatever I type.
 - **Does deleting a row edit its cells?** It does, so someone else's change to any of them is a conflict.
-- **Has a cell changed if someone else changed it and then changed it back?** It hasn't. Only values are compared.
+- **Has a cell changed if someone else changed it and then changed it back?** It hasn't, even if a refresh came in between. Only values are compared.
+- **Should a revert remove a row that a refresh has found deleted?** It doesn't, so no other row moves. The row looks unchanged until the next refresh or save that goes through, and typing in it is a conflict.
+- **Should a save that has conflicts refresh the grid?** It doesn't. So after a revert, the grid shows the earlier value, and editing that cell conflicts again unless I refresh first.
 
 ## Rules that must always hold
 1. A row that I add and then delete is never written.
 2. My edits stay with their row when I sort or refresh, and when I or anyone else changes its key.
 3. If someone else has changed a cell that I edited, my save reports a conflict and writes nothing, even if I've refreshed since.
-4. A save writes the last value that I typed in each cell, and leaves every other cell as the table has it.
+4. A save writes the last value that I typed in each edited cell, and leaves every other cell as the table has it.
 5. If the rows that I want have unique keys, my save goes through, in whatever order I typed them.
 6. A save happens whole or not at all, and one that doesn't happen loses none of my edits.
 7. Every row that differs between the two final tables is reported, and no other.

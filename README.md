@@ -79,12 +79,14 @@ those of the rules in NOTES.md.
   other cells. An action is refused only if its row is missing or deleted, and then changes nothing.
 - **Sorting and refreshing (2, 3).** Sorting moves rows whole. Refreshing takes in every row that it
   reads, loses no edit, moves none to another row, and remembers what each edited cell held at
-  first. The grid never has a stored row twice.
+  first. Once it has found a conflict, typing in that row can't hide it. The grid never has a stored
+  row twice.
 - **Conflicts (3, 5).** A save reports each edited cell that someone else has changed, each edited
   row that they've deleted, and each duplicate or null key that it would leave. It reports nothing
-  else, and if there are none of those, it has no conflict.
+  else, and if there are none of those, it has no conflict. Every cell of a deleted row counts as
+  edited, and a cell that's typed back to its first value doesn't (see NOTES.md).
 - **Writes (1, 4, 5).** The table takes each of a save's writes in turn, however the rows trade
-  their unique values. It ends up with the values that were typed, with the added rows and without
+  their unique values. It ends up with the edited cells' values, with the added rows and without
   the deleted ones. Every other cell is as it was, so no temporary value is left. A row that's added
   and then deleted is never inserted, and a save that changes nothing has no writes. Planning a save
   never loops forever.
@@ -96,8 +98,8 @@ those of the rules in NOTES.md.
 **The proofs stop at the Go code.** They take it that the rows read from the table have different
 ids, a cell for each column, no null key and no duplicate in a unique column. "The table" in the
 proofs about writes is `replay` in src/replaying.stet, a short description of the Go table. The
-command panics if the real one ever refuses a write of the new buffer's, or gives it a row of the
-wrong width.
+command panics if the real one ever refuses a write of the new buffer's, or if the grid reads a row
+of the wrong width.
 
 `stet prove --list-claims` prints the claims. The longer proofs are in src/proofs/.
 
@@ -109,10 +111,10 @@ wrong width.
 - The old buffer. Random sessions, with someone else writing, are compared with a plain model after
   every step (src/old_model.tests).
 - Whole sessions of the new buffer on the real table, including that a refresh reads that table, the
-  grid's order and states, that no conflict is listed twice, and that nothing panics. They're
+  grid's order and states, how many times each conflict is listed, and that nothing panics. They're
   compared with a plain model too, with up to five unique columns (src/model.tests).
 - Passing each line of a session to both sides, and reading their final tables
   (src/comparing.tests).
 - That edits are combined. A changed row gets one write, or two if it's in a cycle, and they name
   only the cells that change (src/model.tests). A single cycle needs just one extra write.
-- Reading sessions and printing reports.
+- Reading sessions, printing reports, exit codes and the time that a long session takes.
