@@ -10,11 +10,11 @@ import ./legacy { Table }
 import ./saving { Conflict, save }
 import ./tables { Assignment, Column, Columns, Slot, Value, Write, snapshot_of, sorts_before }
 
-type Tag = Value
-type Rows = Map<Tag, List<Value>>
+pub type Tag = Value
+pub type Rows = Map<Tag, List<Value>>
 
 fn tag_of(row: [Value]) -> Tag { row[row.size - 1] }
-fn by_tag(rows: [List<Value>]) -> Rows { Map.of(rows, row => (tag_of(row), row)) }
+pub fn by_tag(rows: [List<Value>]) -> Rows { Map.of(rows, row => (tag_of(row), row)) }
 
 type Model {
   loaded: Rows,
@@ -220,7 +220,7 @@ fn is_in_cycle(tag: Tag, before: Rows, after: Rows, columns: Columns) -> Bool {
 }
 
 // Each changed row gets one write, or two if it's in a cycle, which name only cells that change.
-fn check_combined(writes: [Write], before: Rows, after: Rows, columns: Columns) {
+pub fn check_combined(writes: [Write], before: Rows, after: Rows, columns: Columns) {
   var rows = before.values(), updated = List<Tag>()
   for write in writes {
     match write {

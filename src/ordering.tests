@@ -1,5 +1,6 @@
 // The real Go table is the judge of each order.
 import ./fixtures { ann, bo, contents, cy, id_column, people_columns, person, table_of, update }
+import ./model { by_tag, check_combined }
 import ./tables { snapshot_of }
 
 // Orders the changes, and checks that the table takes the writes.
@@ -55,9 +56,10 @@ fn arrangements(count: Int, limit: Int) -> List<List<Int>> {
   longer
 }
 
-// Row n starts with n in every cell, and moves to ids[n] and emails[n]. Returns the count of
-// writes.
-fn rearrange(ids: [Int], emails: [Int]) -> Int {
+type Rearranged { before: List<List<Value>>, after: List<List<Value>>, writes: List<Write> }
+
+// Row n starts with n in every cell, and moves to ids[n] and emails[n].
+fn rearrange(ids: [Int], emails: [Int]) -> Rearranged {
   before = List.filled_by(ids.size, n => List.filled(3, Value.number(n)))
   after = List.filled_by(ids.size, n => [ids[n], emails[n], n].map(number => Value.number(number)))
   changes = List.filled_by(ids.size, n => Change.update(before[n], after[n]))
@@ -68,18 +70,26 @@ fn rearrange(ids: [Int], emails: [Int]) -> Int {
   people.apply(writes)
   saved = snapshot_of(people.rows())
   expect stored.map(row => saved[row.id]) == after
-  writes.size
+  Rearranged { before, after, writes }
 }
 
 test "every rearrangement of two unique columns in four rows goes through" {
+  set_time_limit(120s)
   for ids in arrangements(4, 5) {
-    for emails in arrangements(4, 4) { expect rearrange(ids, emails) < 8 }
+    for emails in arrangements(4, 5) {
+      done = rearrange(ids, emails)
+      expect done.writes.size < 8
+
+      // A row that stays put gets an empty update here, but a save has no change for it.
+      writes = done.writes.filter(write => write is not :update(_, []))
+      check_combined(writes, by_tag(done.before), by_tag(done.after), people_columns)
+    }
   }
 }
 
 test "a long chain needs no extra write, and a long cycle just one" {
   size = 2000
   same = List.filled_by(size, n => n)
-  expect rearrange(same.map(n => n + 1), same) == size
-  expect rearrange(same.map(n => (n + 1) % size), same) == size + 1
+  expect rearrange(same.map(n => n + 1), same).writes.size == size
+  expect rearrange(same.map(n => (n + 1) % size), same).writes.size == size + 1
 }
