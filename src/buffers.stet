@@ -2,7 +2,8 @@
 // position nor its key is needed to find them again.
 import ./grids { Action, Position, Rejection, ShownRow, Sorting }
 import ./rows {
-  Row, has_read, has_same_edits, is_reverted, is_typed_in, nulls, remembers_what_is_shown, shows,
+  Row, has_read, has_same_edits, is_current, is_reverted, is_typed_in, nulls,
+  remembers_what_is_shown, shows,
 }
 import ./tables { Assignment, Columns, Snapshot, Value, assigned, key_column, sorts_before }
 
@@ -20,6 +21,10 @@ pub spec fn has_no_row_twice(grid: [Row]) -> Bool {
   every i, a in grid {
     every j, b in grid { i == j or a.id is none or a.id != b.id }
   }
+}
+
+pub spec fn Buffer.has_layout_of(self, other: Buffer) -> Bool {
+  @columns == other.columns and @sorting == other.sorting
 }
 
 pub fn Buffer.open(take columns: Columns, snapshot: Snapshot) -> Buffer {
@@ -187,6 +192,27 @@ fn Buffer.refresh(edit self, snapshot: Snapshot) {
   prove has_edits_of(@rows, old @rows) and has_edits_of(old @rows, @rows)
   prove is_up_to_date(@rows, snapshot)
   @sort(@sorting)
+}
+
+// Refreshes just the rows that have edits, and leaves them where they are.
+pub fn Buffer.reread_edited(edit self, snapshot: Snapshot) {
+  require every _, values in snapshot { values.size == @columns.size }
+
+  claim is_reread(old @rows, @rows, snapshot)
+
+  @rows = @rows.map(row => if row.has_edits() { row.refreshed(snapshot) } else { row })
+}
+
+// Every row keeps its place and its edits. One that's edited or deleted knows what the table has
+// now, and any other is as it was.
+pub spec fn is_reread(before: [Row], after: [Row], snapshot: Snapshot) -> Bool {
+  after.size == before.size and every at, row in after {
+    if before[at].id is not none and before[at].has_edits() {
+      has_same_edits(row, before[at]) and is_current(row, snapshot)
+    } else {
+      row == before[at]
+    }
+  }
 }
 
 // Drops every edit, and shows the table as it is.

@@ -20,7 +20,7 @@ type Model {
   loaded: Rows,
   added: Rows = Map(),
   deleted: Set<Tag> = Set(),
-  missing: List<Tag> = [],  // The loaded rows that the last refresh didn't find.
+  missing: List<Tag> = [],  // The loaded rows that weren't there when they were last read.
   typed: Map<(Tag, Int), Value> = Map(),
   seen: Map<(Tag, Int), Value> = Map(),  // What each edited or deleted cell held beforehand.
 }
@@ -58,6 +58,12 @@ fn Model.refresh(edit self, stored: Rows) {
   @loaded.retain((tag, _) => edited.has(tag))
   @missing = @loaded.keys().filter(tag => not stored.has(tag))
   for tag, row in stored { @loaded[tag] = row }
+}
+
+fn Model.reread_edited(edit self, stored: Rows) {
+  for (tag, _), _ in @seen {
+    if stored.get(tag) is some(row) { @loaded[tag] = row } else { @missing.push_unique(tag) }
+  }
 }
 
 fn Model.laid_over(self, take rows: Rows) -> Rows {
@@ -257,6 +263,7 @@ fn Trial.check_save(edit self) {
   } else {
     expect after == before
     expect plan is :conflicts(found) and counted(found) == counted(expected)
+    @model.reread_edited(before)
   }
 }
 

@@ -5,7 +5,7 @@ import ./tables { Assignment, RowId, Snapshot, Value, assigned, key_column }
 
 pub data Cell {
   seen: Value,    // What the user saw before editing it or deleting its row.
-  latest: Value,  // What the table held at the last refresh.
+  latest: Value,  // What the table held when the grid last read the row.
   typed: Value?,
 }
 
@@ -17,7 +17,7 @@ pub data Row {
   id: RowId?,  // This is none for a row that the user added.
   cells: List<Cell>,
   is_deleted: Bool = false,
-  is_gone: Bool = false,  // The last refresh found that someone else had deleted it.
+  is_gone: Bool = false,  // The last reading found that someone else had deleted it.
 }
 
 // The net effect of a row's edits. `before` is what the table holds now.
@@ -37,6 +37,12 @@ pub spec fn has_read(row: Row, stored: [Value]) -> Bool {
   not row.is_gone
     and row.cells.size == stored.size
     and every column, cell in row.cells { cell.latest == stored[column] }
+}
+
+// The grid's last reading of the row is still true of the table.
+pub spec fn is_current(row: Row, snapshot: Snapshot) -> Bool {
+  id = row.id else return true
+  if snapshot.get(id) is some(stored) { has_read(row, stored) } else { row.is_gone }
 }
 
 // So the next edit is checked against the value that the user was looking at.
@@ -82,8 +88,8 @@ pub fn Row.shown(self) -> ShownRow {
   ShownRow { values: @cells.map(cell => cell.shown()), state: @state() }
 }
 
-// Typing a cell's first value again undoes its edit, unless a refresh has found that someone else
-// changed it or deleted its row. That's a conflict, which the save has yet to report.
+// Typing a cell's first value again undoes its edit, unless the grid has found that someone else
+// changed it or deleted its row. That's a conflict, which typing doesn't settle.
 pub fn Row.set(edit self, column: Size, value: Value) {
   require column < @cells.size
 

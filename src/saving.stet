@@ -1,7 +1,7 @@
 // Saves the new buffer to the older console's table.
 part proofs/constraints, proofs/saving
 
-import ./buffers { Buffer, has_no_row_twice, is_freshly_loaded }
+import ./buffers { Buffer, has_no_row_twice, is_freshly_loaded, is_reread }
 import ./legacy { Table }
 import ./ordering { order_writes, slots_of }
 import ./outcomes {
@@ -19,8 +19,15 @@ pub type Plan = writes(List<Write>) | conflicts(List<Conflict>)
 
 // It has the table to itself from the read to the write, so nobody can come between them.
 pub fn save(edit buffer: Buffer, edit target: Table) -> Plan {
-  // A save with conflicts writes nothing, and keeps every edit.
-  claim if result is :conflicts(_) { Table.apply never called and buffer == old buffer }
+  // A save with conflicts writes nothing, keeps every edit, and reads the edited rows again.
+  claim if result is :conflicts(_) {
+    Table.apply never called and buffer.has_layout_of(old buffer)
+  }
+
+  claim if result is :conflicts(_) {
+    last Table.rows(_) returned stored
+      and is_reread((old buffer).rows, buffer.rows, snapshot_of(stored))
+  }
 
   // Any other save is one transaction, of just the writes that it reports.
   claim if result is :writes(reported) { Table.apply(writes: reported) returned _ }
@@ -34,10 +41,14 @@ pub fn save(edit buffer: Buffer, edit target: Table) -> Plan {
     last Table.rows(_) returned stored and is_freshly_loaded(buffer.rows, snapshot_of(stored))
   }
 
-  plan = plan_save(buffer, snapshot_of(target.rows()))
-  if plan is :writes(writes) {
-    target.apply(writes) catch _ { panic("the table takes any plan that has no conflicts") }
-    buffer.reload(snapshot_of(target.rows()))
+  snapshot = snapshot_of(target.rows())
+  plan = plan_save(buffer, snapshot)
+  match plan {
+    :writes(writes) => {
+      target.apply(writes) catch _ { panic("the table takes any plan that has no conflicts") }
+      buffer.reload(snapshot_of(target.rows()))
+    }
+    :conflicts(_) => buffer.reread_edited(snapshot)
   }
 
   plan

@@ -46,6 +46,34 @@ test "an edit doesn't pass to an identical row that replaced its own" {
   expect save(edit buffer, edit people) == :conflicts([:interference(:row_deleted(:number(1)))])
 }
 
+test "a save with conflicts reads the edited and deleted rows again, and no others" {
+  di = person(4, "di@x", "Di")
+  var people = table_of([ann, bo, cy, di])
+
+  // The conflict is with someone else, or else just a duplicate.
+  email = each("new@x", "di@x")
+  var buffer = buffer_after([set(0, email_column, :text(email)), :delete(1)], people)
+  their_bo = if email == "new@x" { person(2, "bo@x", "Bob") } else { bo }
+  people.apply([
+    update(1, id_column, :number(9)),
+    update(2, name_column, their_bo[name_column]),
+    :delete(:number(3)),
+    update(4, name_column, :text("Diana")),
+    :insert(person(5, "eve@x", "Eve")),
+  ])
+  expect save(edit buffer, edit people) is :conflicts([_])
+  expect buffer.shown().map(row => row.values) == [person(9, email, "Ann"), their_bo, cy, di]
+}
+
+test "a cell that's typed back after a save has reported it stays in conflict" {
+  var people = table_of([ann])
+  var buffer = buffer_after([set(0, name_column, :text("Anna"))], people)
+  people.apply([each(update(1, name_column, :text("Annie")), :delete(:number(1)))])
+  reported = save(edit buffer, edit people)
+  buffer.perform(set(0, name_column, :text("Ann")), () => snapshot_of(people.rows()))
+  expect reported is :conflicts(_) and save(edit buffer, edit people) == reported
+}
+
 test "typing a cell back doesn't hide that a refresh found its row deleted" {
   var people = table_of([ann, bo])
   var buffer = buffer_after([set(0, name_column, :text("Anna")), :delete(1)], people)
