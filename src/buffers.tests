@@ -32,7 +32,7 @@ test "a refresh brings in new rows, and drops those that are gone unless they ha
   people.apply([:delete(:number(1)), :delete(:number(2)), :insert(cy)])
   buffer.refresh(snapshot_of(people.rows()))
   expect buffer.shown() == [
-    ShownRow { values: person(1, "ann@x", "Anna"), state: :edited },
+    ShownRow { values: person(1, "ann@x", "Anna"), state: :edited, theirs: :deleted },
     ShownRow { values: cy, state: :unchanged },
     ShownRow { values: di, state: :added },
   ]

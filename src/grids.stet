@@ -7,7 +7,12 @@ pub type Position = Size
 // A deleted row stays in the grid until the next save.
 pub type RowState = unchanged | edited | added | deleted
 
-pub data ShownRow { values: List<Value>, state: RowState }
+// What someone else is known to have done that conflicts with a row's edits. The changed cells are
+// in column order, with the values last read.
+pub type Theirs = changed(List<Assignment>) | deleted
+
+// The old buffer knows of no conflicts.
+pub data ShownRow { values: List<Value>, state: RowState, theirs: Theirs? = none }
 
 pub data Sorting { column: Size, is_descending: Bool = false }
 

@@ -22,6 +22,7 @@ test "each example prints the report that's beside it" {
     ("conflict", exit_different),
     ("follow", exit_different),
     ("swap", exit_different),
+    ("reread", exit_different),
   )
   Env.arguments = ["{name}.session"]
   expect main() == exit_code and Stdout.out == expected_report(name)

@@ -5,7 +5,7 @@
 import random
 import ./buffers { Buffer }
 import ./fixtures { add, contents, people_columns, set }
-import ./grids { Action, RowState, Sorting }
+import ./grids { Action, RowState, Sorting, Theirs }
 import ./legacy { Table }
 import ./saving { Conflict, save }
 import ./tables { Assignment, Column, Columns, Slot, Value, Write, snapshot_of, sorts_before }
@@ -96,6 +96,21 @@ fn Model.interference(self, stored: Rows) -> List<Conflict> {
   }
 
   found
+}
+
+// What a save would report of one row, if the table were as the grid last read it.
+fn Model.theirs(self, tag: Tag) -> Theirs? {
+  if @state(tag) is :unchanged or @added.has(tag) { return none }
+  if @missing.has(tag) {
+    return if @deleted.has(tag) { none } else { Theirs.deleted }
+  }
+
+  cells = List.filled_by(@loaded[tag].size, column => {
+    Assignment { column, value: @loaded[tag][column] }
+  })
+
+  changed = cells.filter(cell => @seen.get((tag, cell.column)) is some(was) and was != cell.value)
+  if changed.is_empty() { none } else { Theirs.changed(changed) }
 }
 
 fn faults_in(rows: [List<Value>], columns: Columns) -> List<Conflict> {
@@ -294,6 +309,7 @@ fn Trial.take_step(edit self, step: Int) {
   expected = @model.laid_over(@model.loaded)
   expect live.size == expected.size and by_tag(live) == expected
   expect @buffer.shown().all(row => row.state == @model.state(tag_of(row.values)))
+  expect @buffer.shown().all(row => row.theirs == @model.theirs(tag_of(row.values)))
   @check_order()
 }
 

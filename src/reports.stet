@@ -5,7 +5,7 @@ import ./comparing { Comparison, Difference, Event, Obstacle, OldSave, Side }
 import ./grids { ShownRow }
 import ./legacy { Violation }
 import ./saving { Conflict, Plan }
-import ./tables { Column, Value, Write, key_column }
+import ./tables { Assignment, Column, Value, Write, key_column }
 
 pub fn render(columns: [Column], comparison: Comparison) -> Text {
   var report = Report { columns }
@@ -79,7 +79,7 @@ fn Report.add_grid(edit self, side: Side, rows: [ShownRow]) {
   var lines: List<List<Text>> = [["{side_name(side)}:"] + @columns.map(column => column.name)]
   for position, row in rows {
     var cells: List<Text> = ["#{position + 1}"] + row.values.map(value_text)
-    if row.state is not :unchanged { cells.push("({row.state.name})") }
+    if row.state is not :unchanged { cells.push("({state_text(@columns, row)})") }
     lines.push(cells)
   }
 
@@ -105,13 +105,18 @@ fn Report.add_final_row(edit self, side: Side, key: Value, row: List<Value>?) {
   @add(1, "{side_name(side)}: {text}")
 }
 
+fn state_text(columns: [Column], row: ShownRow) -> Text {
+  match row.theirs {
+    none => row.state.name
+    some(:changed(cells)) => "{row.state.name}; theirs: {cells_text(columns, cells)}"
+    some(:deleted) => "{row.state.name}; theirs: deleted"
+  }
+}
+
 fn write_text(columns: [Column], write: Write) -> Text {
   match write {
     :insert(values) => "insert {row_text(columns, values)}"
-    :update(key, assignments) => {
-      cells = assignments.map(cell => cell_text(columns[cell.column], cell.value))
-      "update {key_text(columns, key)} set {cells.join(" ")}"
-    }
+    :update(key, cells) => "update {key_text(columns, key)} set {cells_text(columns, cells)}"
     :delete(key) => "delete {key_text(columns, key)}"
   }
 }
@@ -146,6 +151,10 @@ fn violation_text(columns: [Column], violation: Violation) -> Text {
 
 fn row_text(columns: [Column], values: [Value]) -> Text {
   List.filled_by(values.size, column => cell_text(columns[column], values[column])).join(" ")
+}
+
+fn cells_text(columns: [Column], cells: [Assignment]) -> Text {
+  cells.map(cell => cell_text(columns[cell.column], cell.value)).join(" ")
 }
 
 fn key_text(columns: [Column], key: Value) -> Text { cell_text(columns[key_column], key) }

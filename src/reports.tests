@@ -31,6 +31,26 @@ test "each kind of conflict is put into words" {
   ]
 }
 
+test "known conflicts are shown after their row's state, and duplicates aren't" {
+  steps = [
+    "set #1 name=A",
+    "delete #2",
+    "add id=3",
+    "add id=3",
+    "other delete id=1",
+    `other update id=2 set name="Bo Li" id=3`,
+    "refresh",
+    "show",
+  ]
+  expect report_on(steps)[7..12] == [
+    `  new:  id  name`,
+    `    #1  1   "A"      (edited; theirs: deleted)`,
+    `    #2  3   "Bo Li"  (deleted; theirs: id=3 name="Bo Li")`,
+    `    #3  3   null     (added)`,
+    `    #4  3   null     (added)`,
+  ]
+}
+
 test "grids and tables that have drifted apart are shown" {
   expect report_on(["set #1 id=null", "delete #1", "save", "show", "revert #1", "delete #2"]) == [
     `line 6: save`,

@@ -1,6 +1,6 @@
 // One row of the new buffer. It keeps the outcome of its edits and not their history, so any number
 // of them come to at most one change.
-import ./grids { RowState, ShownRow }
+import ./grids { RowState, ShownRow, Theirs }
 import ./tables { Assignment, RowId, Snapshot, Value, assigned, key_column }
 
 pub data Cell {
@@ -85,7 +85,50 @@ fn Row.state(self) -> RowState {
 pub fn Row.key(self) -> Value { @cells[key_column].shown() }
 
 pub fn Row.shown(self) -> ShownRow {
-  ShownRow { values: @cells.map(cell => cell.shown()), state: @state() }
+  ShownRow { values: @cells.map(cell => cell.shown()), state: @state(), theirs: @theirs() }
+}
+
+// The conflicts that the grid's last reading of the row gives.
+pub fn Row.theirs(self) -> Theirs? {
+  claim (result is some(:deleted)) == is_known_deleted(self)
+  claim (result is some(:changed(_))) == any column, _ in @cells { is_known_changed(self, column) }
+  claim if result is some(:changed(marks)) {
+    every mark: Assignment {
+      marks.has(mark)
+        == (is_known_changed(self, mark.column) and mark.value == @cells[mark.column].latest)
+    }
+  }
+
+  if @id is none { return none }
+  if @is_gone {
+    return if @state() is :edited { Theirs.deleted } else { none }
+  }
+
+  var changed = List<Assignment>()
+  for column, cell in @cells {
+    if @is_at_stake(column) and cell.latest != cell.seen {
+      changed.push(Assignment { column, value: cell.latest })
+    }
+  }
+
+  if changed.is_empty() { none } else { Theirs.changed(changed) }
+}
+
+// The grid has found that someone else deleted a row that the user edited.
+pub spec fn is_known_deleted(row: Row) -> Bool {
+  row.id is not none
+    and row.is_gone
+    and not row.is_deleted
+    and any cell in row.cells { cell.typed is not none }
+}
+
+// The grid has found that someone else changed a cell that the user edited or deleted.
+pub spec fn is_known_changed(row: Row, column: Int) -> Bool {
+  cell = row.cells.get(column) else return false
+  row.id is not none
+    and not row.is_gone
+    and (row.is_deleted or cell.typed is not none)
+    and cell.latest != cell.seen
 }
 
 // Typing a cell's first value again undoes its edit, unless the grid has found that someone else
@@ -196,6 +239,13 @@ pub proof fn typing_hides_no_conflict(row: Row, snapshot: Snapshot, typed: Assig
   claim if is_overtaken(row, snapshot) and row.refreshed(snapshot) returns found {
     if is_typed_in(found, after, typed.column, typed.value) { is_overtaken(after, snapshot) }
   }
+}
+
+// While the grid's reading of a row is current, it marks just the conflicts that a save reports.
+pub proof fn marks_match_the_save(row: Row, snapshot: Snapshot) {
+  require is_current(row, snapshot)
+
+  claim (row.theirs() is not none) == is_overtaken(row, snapshot)
 }
 
 // One report for each such cell, from left to right, or one for the row if it's gone.
