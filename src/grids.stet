@@ -31,5 +31,8 @@ pub fn Action.position(self) -> Position? {
   }
 }
 
+// `keep` chooses mine, and `take` chooses theirs.
+pub type Choice = mine | theirs
+
 // Why a grid can't take an action.
 pub type Rejection = no_such_row | row_deleted

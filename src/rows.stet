@@ -1,6 +1,6 @@
 // One row of the new buffer. It keeps the outcome of its edits and not their history, so any number
 // of them come to at most one change.
-import ./grids { RowState, ShownRow, Theirs }
+import ./grids { Choice, RowState, ShownRow, Theirs }
 import ./tables { Assignment, RowId, Snapshot, Value, assigned, key_column }
 
 pub data Cell {
@@ -12,6 +12,12 @@ pub data Cell {
 fn Cell.loaded(value: Value) -> Cell { Cell { seen: value, latest: value, typed: none } }
 
 pub fn Cell.shown(self) -> Value { @typed else @latest }
+
+// Their value becomes the cell's first value, whichever is chosen.
+fn Cell.settle(edit self, choice: Choice) {
+  @seen = @latest
+  if choice is :theirs or @typed == @latest { @typed = none }
+}
 
 pub data Row {
   id: RowId?,  // This is none for a row that the user added.
@@ -99,19 +105,21 @@ pub fn Row.theirs(self) -> Theirs? {
     }
   }
 
-  if @id is none { return none }
   if @is_gone {
     return if @state() is :edited { Theirs.deleted } else { none }
   }
 
   var changed = List<Assignment>()
   for column, cell in @cells {
-    if @is_at_stake(column) and cell.latest != cell.seen {
-      changed.push(Assignment { column, value: cell.latest })
-    }
+    if @is_contested(column) { changed.push(Assignment { column, value: cell.latest }) }
   }
 
   if changed.is_empty() { none } else { Theirs.changed(changed) }
+}
+
+fn Row.is_contested(self, column: Size) -> Bool {
+  cell = @cells[column]
+  @id is not none and not @is_gone and @is_at_stake(column) and cell.latest != cell.seen
 }
 
 // The grid has found that someone else deleted a row that the user edited.
@@ -177,6 +185,84 @@ pub spec fn is_reverted(before: Row, after: Row) -> Bool {
   not after.is_deleted and every column, cell in after.cells {
     cell.typed is none and cell.seen == cell.latest and cell.latest == before.cells[column].latest
   }
+}
+
+// With no columns, any known conflict will do. Naming columns passes over a row that either side
+// has deleted, since a choice for that covers the whole row.
+pub fn Row.can_settle(self, columns: [Size]) -> Bool {
+  claim result == has_conflict_in(self, columns)
+
+  if columns.is_empty() { return @theirs() is not none }
+  not @is_deleted and columns.any(column => @is_contested(column))
+}
+
+pub spec fn has_conflict_in(row: Row, columns: [Size]) -> Bool {
+  (columns.is_empty() and is_known_deleted(row))
+    or any column, _ in row.cells { is_chosen(row, columns, column) }
+}
+
+// The cell has a known conflict, and a step that names these columns settles it.
+pub spec fn is_chosen(row: Row, columns: [Size], column: Int) -> Bool {
+  is_known_changed(row, column)
+    and (columns.is_empty() or (not row.is_deleted and any named in columns { named == column }))
+}
+
+// Settles the known conflicts in these columns, or all of them if there are no columns.
+pub fn Row.settle(edit self, choice: Choice, columns: [Size]) {
+  claim is_settled(old self, self, choice, columns)
+
+  if not @can_settle(columns) { return }
+  match choice {
+    :mine if @is_gone => self = Row {
+      id: none,
+      cells: @cells.map(cell => Cell.loaded(cell.shown())),
+    }
+    :theirs if @is_gone => @is_deleted = true
+    :theirs if @is_deleted => @revert()
+    else => {
+      chosen = if columns.is_empty() {
+        List.filled_by(@cells.size, at => Size(at))
+      } else {
+        copy columns
+      }
+
+      for column in chosen {
+        if @is_contested(column) { @cells[column].settle(choice) }
+      }
+    }
+  }
+}
+
+pub spec fn is_settled(before: Row, after: Row, choice: Choice, columns: [Size]) -> Bool {
+  if not has_conflict_in(before, columns) { return after == before }
+  if is_known_deleted(before) {
+    return match choice {
+      :mine => after.id is none
+        and not after.is_deleted
+        and shows(after, before.cells.map(cell => cell.typed else cell.latest))
+      :theirs => after == Row { ..before, is_deleted: true }
+    }
+  }
+
+  if before.is_deleted and choice is :theirs { return is_reverted(before, after) }
+
+  after.id == before.id
+    and after.is_deleted == before.is_deleted
+    and after.is_gone == before.is_gone
+    and after.cells.size == before.cells.size
+    and every column, was in before.cells {
+      if is_chosen(before, columns, column) {
+        is_cell_settled(was, after.cells[column], choice)
+      } else {
+        after.cells[column] == was
+      }
+    }
+}
+
+spec fn is_cell_settled(was: Cell, now: Cell, choice: Choice) -> Bool {
+  now.seen == was.latest
+    and now.latest == was.latest
+    and now.typed == if choice is :mine and was.typed != was.latest { was.typed } else { none }
 }
 
 // Takes in what the table holds now. An edited cell goes on remembering what the user saw, or a

@@ -36,7 +36,7 @@ test "an added row is one insert, or nothing once it's deleted" {
   expect row.change(Map()) is none
 }
 
-test "only a revert clears a conflict, whatever is typed after a refresh" {
+test "a revert clears a conflict, and nothing that's typed after a refresh does" {
   snapshot = holding(person(1, "ann@x", "Theirs"))
   var row = ann_renamed(["Mine"]).refreshed(snapshot)
   row.set(name_column, :text(each("Mine", "Ann", "Theirs")))
@@ -67,4 +67,74 @@ test "every changed cell of a row is reported, under the key that the row has no
 
 test "an edit conflicts with someone else's delete" {
   expect ann_renamed(["Anna"]).refreshed(Map()).interference(Map()) == [:row_deleted(:number(1))]
+}
+
+const their_ann = person(1, "theirs@x", "Theirs")
+
+// Both sides have changed the email and the name.
+fn ann_contested(name: Str) -> Row {
+  var row = ann_renamed([name])
+  row.set(email_column, :text("mine@x"))
+  row.refreshed(holding(their_ann))
+}
+
+test "settling one cell leaves the other's conflict, and its edit" {
+  (choice, name) = each((Choice.mine, "Mine"), (Choice.theirs, "Theirs"))
+  var row = ann_contested("Mine")
+  row.settle(choice, [id_column, name_column])
+  expect row.shown().values == person(1, "mine@x", name)
+  expect row.interference(holding(their_ann))
+    == [:cell_changed(:number(1), email_column, :text("ann@x"), :text("theirs@x"))]
+}
+
+test "a kept cell conflicts with any later change, even one back to its old value" {
+  var row = ann_contested("Mine")
+  row.settle(:mine, [])
+  expect row.interference(holding(their_ann)).is_empty()
+
+  later = each("Later", "Ann", "Mine")
+  expect row.interference(holding(person(1, "theirs@x", later)))
+    == [:cell_changed(:number(1), name_column, :text("Theirs"), :text(later))]
+}
+
+test "a kept cell that has their value is no longer edited" {
+  var row = ann_contested("Theirs")
+  row.settle(:mine, [name_column])
+  row.settle(:theirs, [email_column])
+  expect row == Row.loaded(ann_id, their_ann)
+}
+
+test "a kept delete stands over the values last read, and a taken one is reverted" {
+  deleted = Row { ..ann_contested("Mine"), is_deleted: true }
+  var kept = copy deleted, taken = copy deleted
+  kept.settle(:mine, [])
+  expect kept.shown() == ShownRow { values: person(1, "mine@x", "Mine"), state: :deleted }
+  expect kept.interference(holding(their_ann)).is_empty()
+  expect kept.interference(holding(person(9, "theirs@x", "Theirs")))
+    == [:cell_changed(:number(9), id_column, :number(1), :number(9))]
+
+  taken.settle(:theirs, [])
+  expect taken == Row.loaded(ann_id, their_ann)
+}
+
+test "a row that they deleted is added again as it's shown, or else deleted" {
+  (choice, state) = each((Choice.mine, RowState.added), (Choice.theirs, RowState.deleted))
+  var row = ann_renamed(["Mine"]).refreshed(holding(their_ann)).refreshed(Map())
+  row.settle(choice, [])
+  shown = person(1, "theirs@x", "Mine")
+  expect row.shown() == ShownRow { values: shown, state }
+  expect row.interference(Map()).is_empty()
+  expect row.change(Map()) == if choice is :mine { Change.insert(shown) } else { none }
+}
+
+test "naming columns passes over a row that either side has deleted" {
+  contested = ann_contested("Mine")
+  before = each(Row { ..contested, is_deleted: true }, contested.refreshed(Map()))
+  var row = copy before
+  row.settle(each(Choice.all), [id_column, email_column, name_column])
+  expect row == before
+}
+
+test "a row that both sides have deleted has nothing to settle, whatever they changed first" {
+  expect not Row { ..ann_contested("Mine"), is_deleted: true }.refreshed(Map()).can_settle([])
 }
