@@ -1,9 +1,9 @@
 // The new buffer. Each row holds its own edits and the table's hidden id for it, so neither its
 // position nor its key is needed to find them again.
-import ./grids { Action, Position, Rejection, ShownRow, Sorting }
+import ./grids { Action, Position, Rejection, Settlement, ShownRow, Sorting }
 import ./rows {
-  Row, has_read, has_same_edits, is_current, is_reverted, is_typed_in, nulls,
-  remembers_what_is_shown, shows,
+  Row, has_conflict_in, has_read, has_same_edits, is_current, is_reverted, is_settled, is_typed_in,
+  nulls, remembers_what_is_shown, shows,
 }
 import ./tables { Assignment, Columns, Snapshot, Value, assigned, key_column, sorts_before }
 
@@ -105,6 +105,48 @@ spec fn has_edits_of(grid: [Row], other_grid: [Row]) -> Bool {
       any row in grid { has_same_edits(row, other) }
     }
   }
+}
+
+// It goes by what the grid last read, and has no way to reach the table.
+pub fn Buffer.settle(edit self, settlement: Settlement) {
+  claim if fails { self == old self }
+  claim match refusal_to_settle(settlement, old @rows) {
+    some(reason) => fails reason
+    none => succeeds
+  }
+
+  // The rows that it names are settled where they stand, and the others are untouched.
+  claim @has_layout_of(old self) and @rows.size == old @rows.size
+  claim if succeeds {
+    every at, was in old @rows {
+      if is_named(settlement, at) {
+        is_settled(was, @rows[at], settlement.choice, settlement.columns)
+      } else {
+        @rows[at] == was
+      }
+    }
+  }
+
+  (start, end) = if settlement.position is some(at) { (at, at + 1) } else { (0, @rows.size) }
+  if end > @rows.size { fail Rejection.no_such_row }
+  if not @rows[start..end].any(row => row.can_settle(settlement.columns)) {
+    fail Rejection.no_conflict
+  }
+
+  for at in start..end { @rows[at].settle(settlement.choice, settlement.columns) }
+}
+
+spec fn is_named(settlement: Settlement, at: Int) -> Bool {
+  if settlement.position is some(position) { at == position } else { true }
+}
+
+spec fn refusal_to_settle(settlement: Settlement, grid: [Row]) -> Rejection? {
+  if settlement.position is some(at) and at >= grid.size { return Rejection.no_such_row }
+  has_conflict = any at, row in grid {
+    is_named(settlement, at) and has_conflict_in(row, settlement.columns)
+  }
+
+  if has_conflict { none } else { Rejection.no_conflict }
 }
 
 // The grid has every row of the table as it is now. Any that has left it has edits, and is marked.

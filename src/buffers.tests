@@ -2,6 +2,7 @@ import ./fixtures {
   add, ann, bo, buffer_after, cy, email_column, id_column, name_column, person, set, table_of,
   update,
 }
+import ./grids { Choice }
 import ./legacy { OldBuffer }
 import ./tables { Value, snapshot_of }
 
@@ -49,6 +50,26 @@ test "a missing row takes no action, and a deleted one only a revert" {
     people,
   ) fails :row_deleted
   expect buffer_after([:delete(0), :revert(0)], people) == buffer_after([], people)
+}
+
+test "settling is refused for a missing row, or if it finds no known conflict there" {
+  var people = table_of([ann, bo])
+  var buffer = buffer_after([set(0, name_column, :null), set(1, name_column, :null)], people)
+  people.apply([update(1, name_column, :text("Anna"))])
+  buffer.refresh(snapshot_of(people.rows()))
+  people.apply([update(2, name_column, :text("Bob"))])
+
+  choice = each(Choice.all)
+  expect buffer.settle(Settlement { choice, position: 2 }) fails :no_such_row
+  expect buffer.settle(Settlement { choice, position: 1 }) fails :no_conflict
+  expect buffer.settle(Settlement {
+    choice,
+    position: none,
+    columns: [email_column],
+  }) fails :no_conflict
+
+  buffer.settle(Settlement { choice, position: none })
+  expect buffer.settle(Settlement { choice, position: 0 }) fails :no_conflict
 }
 
 test "both buffers sort any values alike" (names: List<Value>, is_descending: Bool) {

@@ -34,5 +34,12 @@ pub fn Action.position(self) -> Position? {
 // `keep` chooses mine, and `take` chooses theirs.
 pub type Choice = mine | theirs
 
-// Why a grid can't take an action.
-pub type Rejection = no_such_row | row_deleted
+// Only the new buffer can settle conflicts, so this isn't an Action.
+pub data Settlement {
+  choice: Choice,
+  position: Position?,       // This is none for all the rows.
+  columns: List<Size> = [],  // If there are none, it settles every known conflict in those rows.
+}
+
+// Why a grid can't take an action, or settle anything.
+pub type Rejection = no_such_row | row_deleted | no_conflict

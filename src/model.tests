@@ -5,7 +5,7 @@
 import random
 import ./buffers { Buffer }
 import ./fixtures { add, contents, people_columns, set }
-import ./grids { Action, RowState, Sorting, Theirs }
+import ./grids { Action, Choice, RowState, Settlement, Sorting, Theirs }
 import ./legacy { Table }
 import ./saving { Conflict, save }
 import ./tables { Assignment, Column, Columns, Slot, Value, Write, snapshot_of, sorts_before }
@@ -113,6 +113,38 @@ fn Model.theirs(self, tag: Tag) -> Theirs? {
   if changed.is_empty() { none } else { Theirs.changed(changed) }
 }
 
+// Returns whether the row had anything to settle.
+fn Model.settle(edit self, tag: Tag, choice: Choice, columns: [Size]) -> Bool {
+  theirs = @theirs(tag) else return false
+  if not columns.is_empty() and (theirs is :deleted or @deleted.has(tag)) { return false }
+
+  match (theirs, choice) {
+    (:deleted, :mine) => {
+      shown = @laid_over(@loaded)[tag]
+      @revert(tag)
+      @loaded.swap_remove(tag)
+      @added[tag] = shown
+    }
+    (:deleted, :theirs) => @delete(tag)
+    (:changed(_), :mine) if @deleted.has(tag) => for column, value in @loaded[tag] {
+      @seen[(tag, column)] = value
+    }
+    (:changed(_), :theirs) if @deleted.has(tag) => @revert(tag)
+    (:changed(cells), _) => {
+      chosen = cells.filter(cell => columns.is_empty() or columns.has(cell.column))
+      for cell in chosen {
+        mine = @typed[(tag, cell.column)]
+        @seen[(tag, cell.column)] = cell.value
+        @set(tag, cell.column, if choice is :mine { mine } else { cell.value })
+      }
+
+      return not chosen.is_empty()
+    }
+  }
+
+  true
+}
+
 fn faults_in(rows: [List<Value>], columns: Columns) -> List<Conflict> {
   var found = List<Conflict>()
   for row in rows {
@@ -202,6 +234,46 @@ fn Trial.edit_any_row(edit self) {
   }
 }
 
+fn Trial.settle(edit self, settlement: Settlement) {
+  var has_settled = false
+  for at, row in @buffer.shown() {
+    if (settlement.position else at) == at
+        and @model.settle(tag_of(row.values), settlement.choice, settlement.columns) {
+      has_settled = true
+    }
+  }
+
+  if has_settled {
+    @buffer.settle(settlement)
+  } else {
+    expect @buffer.settle(settlement) fails :no_conflict
+  }
+}
+
+fn Trial.any_choice(edit self) -> Choice { Choice.all[@rng.below(2)] }
+
+fn Trial.settle_any(edit self) {
+  at = @rng.below(@buffer.rows.size + 1)
+  position = if at < @buffer.rows.size and @rng.below(2) == 0 { some(at) } else { none }
+  columns = Set.of(List.filled_by(@rng.below(3), _ => @any_column())).keys()
+  @settle(Settlement { choice: @any_choice(), position, columns })
+}
+
+// Whichever is chosen, nothing that someone else did before the refresh stands in the save's way.
+fn Trial.settle_everything(edit self) {
+  @refresh()
+  @check_order()
+  @settle(Settlement { choice: @any_choice(), position: none })
+  snapshot = snapshot_of(@people.rows())
+  expect @buffer.rows.all(row => row.interference(snapshot).is_empty())
+}
+
+fn Trial.refresh(edit self) {
+  @perform(:refresh)
+  @model.refresh(by_tag(contents(@people)))
+  @order = none
+}
+
 fn Trial.let_someone_else_write(edit self, step: Int) {
   write: Write = match @rng.below(6) {
     0 => :delete(@any_value())
@@ -283,7 +355,7 @@ fn Trial.check_save(edit self) {
 }
 
 fn Trial.take_step(edit self, step: Int) {
-  match @rng.below(16) {
+  match @rng.below(20) {
     0 => {
       row = @any_row(step)
       @perform(add(row))
@@ -295,13 +367,11 @@ fn Trial.take_step(edit self, step: Int) {
       @perform(:sort(@sorting))
       @order = none
     }
-    2 | 3 => {
-      @perform(:refresh)
-      @model.refresh(by_tag(contents(@people)))
-      @order = none
-    }
+    2 | 3 => @refresh()
     4..=6 => @let_someone_else_write(step)
     7..=9 => @check_save()
+    10..=12 => @settle_any()
+    13 => @settle_everything()
     else => @edit_any_row()
   }
 
@@ -334,7 +404,7 @@ test "the grid and every save agree with a plain model" (seed: u32) {
   numbers = List.filled_by(5, n => Value.number(n))
   for session in 0..10 {
     var trial = Trial.start(random.new(Int(seed) * 10 + session), people_columns, numbers)
-    for step in 0..60 { trial.take_step(step) }
+    for step in 0..75 { trial.take_step(step) }
   }
 }
 
@@ -348,6 +418,6 @@ test "they agree whichever columns are unique, and on text that looks temporary"
     })
 
     var trial = Trial.start(rng, columns, values)
-    for step in 0..60 { trial.take_step(step) }
+    for step in 0..75 { trial.take_step(step) }
   }
 }

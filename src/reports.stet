@@ -137,6 +137,7 @@ pub fn obstacle_text(columns: [Column], obstacle: Obstacle) -> Text {
   match obstacle {
     :grid(:no_such_row) => "the grid has no such row"
     :grid(:row_deleted) => "that row is deleted"
+    :grid(:no_conflict) => "there's no conflict to settle"
     :constraint(violation) => violation_text(columns, violation)
   }
 }

@@ -2,7 +2,7 @@ import ./fixtures {
   add, ann, bo, buffer_after, contents, cy, email_column, id_column, name_column, person, set,
   table_of, update,
 }
-import ./grids { Action }
+import ./grids { Action, Settlement }
 
 test "a row that's added and then deleted produces no write, even with a key that's taken" {
   var people = table_of([ann])
@@ -29,6 +29,26 @@ test "of two users who edit one cell, the second gets a conflict and writes noth
     :interference(:cell_changed(:number(1), name_column, :text("Ann"), :text("First"))),
   ])
   expect contents(people) == [person(1, "ann@x", "First"), bo]
+}
+
+test "of two users who each keep their value over a third's, the second gets a new conflict" {
+  var people = table_of([ann])
+  var first = buffer_after([set(0, name_column, :text("First"))], people)
+  var second = buffer_after([each(set(0, name_column, :text("Second")), :delete(0))], people)
+  people.apply([update(1, name_column, :text("Third"))])
+  expect save(edit first, edit people) is :conflicts(_)
+  expect save(edit second, edit people) is :conflicts(_)
+
+  keep_all = Settlement { choice: :mine, position: none }
+  first.settle(keep_all)
+  expect save(edit first, edit people) == :writes([update(1, name_column, :text("First"))])
+  second.settle(keep_all)
+  expect save(edit second, edit people) == :conflicts([
+    :interference(:cell_changed(:number(1), name_column, :text("Third"), :text("First"))),
+  ])
+
+  second.settle(keep_all)
+  expect save(edit second, edit people) is :writes([_])
 }
 
 test "two users who edit different cells of one row both save, even if one changes its key" {
