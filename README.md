@@ -57,10 +57,12 @@ with LF or CR LF, and any other CR is a mistake.
 | `set #1 name="Anna Lee"` | Type in a cell of the grid's first row. |
 | `add id=2 name=Bo` | Add a row at the bottom. Its other cells are null. |
 | `delete #2` | Delete a row. It keeps its place in the grid until it's saved. |
-| `revert #1` | Drop a row's edits, which is how a conflict with someone else is cleared. |
+| `revert #1` | Drop a row's edits, and with them its conflicts. |
+| `keep #1` | Settle a row's known conflicts by choosing mine, |
+| `take all stock price` | or theirs. Either takes `#N` or `all`, and then any columns to limit it to. |
 | `sort name desc` | Sort by what a column shows, `asc` unless it says `desc`. |
 | `refresh` | Read the table again, and keep the pending edits. |
-| `show` | Print both grids. |
+| `show` | Print both grids, with the new one's known conflicts. |
 | `save` | Save all the pending edits. |
 | `other insert id=3 name=Cy` | Someone else adds a row to the table, |
 | `other update id=3 set name=Di` | changes the row with that key, |
@@ -68,6 +70,21 @@ with LF or CR LF, and any other CR is a mistake.
 
 A value is `null`, a 64-bit whole number, or text, as a bare word or a JSON string. Any column takes
 any of them.
+
+## Settling conflicts
+
+Once a refresh or a save has found a conflict with someone else, `show` marks its row with their
+values, as in `(edited; theirs: stock=8 price=310)` or `(edited; theirs: deleted)`.
+
+| Known conflict | `keep` | `take` |
+|-|-|-|
+| They changed a cell that I edited. | My value is an edit over theirs. | The cell shows theirs. |
+| They changed a row that I deleted. | It stays deleted. | As `revert`. |
+| They deleted a row that I edited. | It becomes a row that I added. | As `delete`. |
+
+Naming columns passes over the last two kinds. Neither step touches the table, so a later change
+conflicts again. One that settles nothing is a mistake, and the old side skips them all. See
+examples/settle-cells.session.
 
 ## What's proved
 

@@ -9,7 +9,7 @@ import ./tables { StoredRow, Value, Write, key_column, snapshot_of, sorts_before
 pub type Side = old_side | new_side
 
 // Why a line of a session couldn't be carried out.
-pub type Obstacle = grid(Rejection) | constraint(Violation)
+pub type Obstacle = grid(Rejection) | constraint(Violation) | cannot_settle
 
 // A line that neither side can carry out is a mistake in the session.
 pub data ImpossibleLine { line: Int, obstacle: Obstacle }
@@ -70,6 +70,10 @@ fn Run.take_step(edit self, line: Int, command: Command) {
       new_obstacle =
         attempt_action(() => @new_buffer.perform(action, () => snapshot_of(@new_table.rows())))
       @record_obstacles(line, old_obstacle, new_obstacle)
+    }
+    :settle(settlement) => {
+      new_obstacle = attempt_action(() => @new_buffer.settle(settlement))
+      @record_obstacles(line, Obstacle.cannot_settle, new_obstacle)
     }
     :other(write) => {
       old_obstacle = attempt_write(edit @old_table, write)

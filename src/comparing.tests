@@ -1,5 +1,6 @@
 import random
 import ./fixtures { ann, bo, contents, cy, people_columns, person, table_of }
+import ./grids { Choice, Settlement }
 import ./old_model { OldModel, any_command, failure_of, few_values, starting_rows }
 import ./sessions { StartingRow, Step }
 
@@ -42,6 +43,12 @@ test "a step that only one side can take is skipped on the other" {
 test "an action on rows with different keys is pointed out" {
   steps = ["set #1 name=Anna", "other update id=1 set id=9", "refresh", "delete #1"]
   expect compare_steps(steps).events == [(7, :keys_differ(0, :number(1), :number(2)))]
+}
+
+test "settling is skipped on the old side, even where the grids' keys differ" {
+  steps = ["set #1 name=Anna", "other update id=1 set id=0 name=Annie", "save"]
+  expect compare_steps(steps + [each("keep #1", "take #1")]).events[1..]
+    == [(7, :skipped(:old_side, :cannot_settle))]
 }
 
 test "a line that neither side can carry out stops the session" {
@@ -105,6 +112,10 @@ fn Sides.events_of(edit self, command: Command) -> List<Event>? {
       @model.perform(action, @old_table) catch e { obstacles[0] = Obstacle.grid(e) }
       @buffer.perform(action, () => snapshot) catch e { obstacles[1] = Obstacle.grid(e) }
     }
+    :settle(settlement) => {
+      obstacles[0] = Obstacle.cannot_settle
+      @buffer.settle(settlement) catch e { obstacles[1] = Obstacle.grid(e) }
+    }
     :other(write) => {
       @old_table.apply([write]) catch e { obstacles[0] = Obstacle.constraint(e.violation) }
       @new_table.apply([write]) catch e { obstacles[1] = Obstacle.constraint(e.violation) }
@@ -136,6 +147,14 @@ fn Sides.differences(self) -> List<Difference> {
     .filter(pair => pair.old_row != pair.new_row)
 }
 
+fn any_settlement(edit rng: random.Rng) -> Settlement {
+  Settlement {
+    choice: Choice.all[rng.below(2)],
+    position: if rng.below(2) == 0 { some(rng.below(5)) } else { none },
+    columns: List.filled_by(rng.below(2), _ => rng.below(people_columns.size)),
+  }
+}
+
 test "a random session's comparison has just what its two sides did" (seed: u32) {
   set_time_limit(120s)
   old_table = table_of(starting_rows)
@@ -144,8 +163,13 @@ test "a random session's comparison has just what its two sides did" (seed: u32)
   buffer = Buffer.open(people_columns, snapshot_of(new_table.rows()))
   var sides = Sides { old_table, model, new_table, buffer }, rng = random.new(seed)
   var steps = List<Step>(), events = List<(Int, Event)>()
-  for line in 1..=40 {
-    command = any_command(edit rng)
+  for line in 1..=50 {
+    command: Command = if line % 5 == 0 {
+      :settle(any_settlement(edit rng))
+    } else {
+      any_command(edit rng)
+    }
+
     happened = sides.events_of(command) else continue
     steps.push(Step { line, command })
     for event in happened { events.push((line, event)) }

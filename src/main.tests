@@ -22,6 +22,12 @@ test "each example prints the report that's beside it" {
     ("conflict", exit_different),
     ("follow", exit_different),
     ("swap", exit_different),
+    ("settle-cells", exit_different),
+    ("keep-again", exit_same),
+    ("settle-rows", exit_different),
+    ("settle-all", exit_different),
+    ("keep-duplicate", exit_same),
+    ("typed-back", exit_same),
     ("reread", exit_different),
   )
   Env.arguments = ["{name}.session"]
@@ -51,4 +57,12 @@ test "a mistake in a session is reported with its line, in place of the report" 
     == "pending-edits: bad: line 3: another row has id=1"
   expect complaint_about("columns id\nsave\nadd\ndelete #1\ndelete #1")
     == "pending-edits: bad: line 5: that row is deleted"
+}
+
+test "settling a conflict that the grid hasn't read, or a missing row, is a mistake" {
+  start = "columns id stock\nrow 1 10\nset #1 stock=9\nother update id=1 set stock=8\n"
+  expect complaint_about("{start}keep #1\nsave\n")
+    == "pending-edits: bad: line 5: there's no conflict to settle"
+  expect complaint_about("{start}save\ntake #2\n")
+    == "pending-edits: bad: line 6: the grid has no such row"
 }

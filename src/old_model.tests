@@ -168,6 +168,7 @@ test "the old buffer agrees with a plain model while someone else writes" (seed:
       match any_command(edit rng) {
         :action(action) => expect failure_of(() => buffer.perform(action, people))
           == failure_of(() => model.perform(action, model_people))
+        :settle(_) => panic("any_command gives only what the old buffer can be asked to do")
         :other(write) => expect failure_of(() => people.apply([write]))
           == failure_of(() => model_people.apply([write]))
         :save => expect failure_of(() => buffer.save(edit people))

@@ -139,6 +139,7 @@ pub fn obstacle_text(columns: [Column], obstacle: Obstacle) -> Text {
     :grid(:row_deleted) => "that row is deleted"
     :grid(:no_conflict) => "there's no conflict to settle"
     :constraint(violation) => violation_text(columns, violation)
+    :cannot_settle => "it can't settle conflicts"
   }
 }
 

@@ -1,10 +1,10 @@
 // Reads a session file, which has a table and then the steps to run. README.md gives the format.
 import json
 import scan { Scanner }
-import ./grids { Action, Position, Sorting }
+import ./grids { Action, Choice, Position, Settlement, Sorting }
 import ./tables { Assignment, Column, Columns, Value, Write, key_column }
 
-pub type Command = action(Action) | other(Write) | save | show
+pub type Command = action(Action) | settle(Settlement) | other(Write) | save | show
 
 pub data Step { line: Int, command: Command }
 pub data StartingRow { line: Int, values: List<Value> }
@@ -83,11 +83,30 @@ fn LineReader.command(edit self, word: Str, columns: [Column]) -> Command {
     "revert" => :action(:revert(@position()))
     "sort" => :action(:sort(@sorting(columns)))
     "refresh" => :action(:refresh)
+    "keep" => :settle(@settlement(:mine, columns))
+    "take" => :settle(@settlement(:theirs, columns))
     "other" => :other(@write(columns))
     "save" => :save
     "show" => :show
     else => fail @mistake("{json.quote(word)} isn't a step")
   }
+}
+
+fn LineReader.settlement(edit self, choice: Choice, columns: [Column]) -> Settlement {
+  word = @word()
+  position = parse_position(word)
+  if position is none and word != "all" {
+    fail @mistake("expected a row of the grid, such as #1, or all")
+  }
+
+  var named = List<Size>()
+  while @has_more() {
+    column = @column(columns)
+    if named.has(column) { fail @mistake("{columns[column].name} is named twice") }
+    named.push(column)
+  }
+
+  Settlement { choice, position, columns: named }
 }
 
 fn LineReader.write(edit self, columns: [Column]) -> Write {

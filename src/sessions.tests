@@ -1,4 +1,4 @@
-import ./fixtures { ann, name_column, people_columns, set, update }
+import ./fixtures { ann, id_column, name_column, people_columns, set, update }
 
 const sample = """
   -- Every kind of line.
@@ -12,6 +12,8 @@ const sample = """
   revert #1
   sort name desc
   refresh
+  keep #2 name id
+  take all
   other insert name=Bo id=-2
   other update id=1 set name=null
   other delete id="1"
@@ -31,6 +33,8 @@ test "every kind of line is read" {
     :action(:revert(0)),
     :action(:sort(Sorting { column: name_column, is_descending: true })),
     :action(:refresh),
+    :settle(Settlement { choice: :mine, position: 1, columns: [name_column, id_column] }),
+    :settle(Settlement { choice: :theirs, position: none }),
     :other(:insert([:number(-2), :null, :text("Bo")])),
     :other(update(1, name_column, :null)),
     :other(:delete(:text("1"))),
@@ -72,9 +76,20 @@ test mistake_in {
   "add name= id=1"              => "2: expected a column's name"
   "add id=1 id=2"               => "2: id is named twice"
   "sort id down"                => "2: expected asc or desc"
+  "keep"                        => "2: expected a row of the grid, such as #1, or all"
+  "take name"                   => "2: expected a row of the grid, such as #1, or all"
+  "keep #0"                     => "2: expected a row of the grid, such as #1, or all"
+  "take #1 age"                 => `2: there's no column "age"`
+  "keep all name id name"       => "2: name is named twice"
+  "keep #1 name=Ann"            => "2: expected a column's name"
   "other save"                  => "2: expected insert, update or delete"
   "other delete name=Ann"       => "2: expected the key, which is id"
   "other update id=1 set"       => "2: expected set COLUMN=VALUE"
+}
+
+test "a column named all can be settled" {
+  expect parse("columns id all\nkeep all all").steps[0].command
+    == :settle(Settlement { choice: :mine, position: none, columns: [1] })
 }
 
 test "a comment that touches a word isn't taken for data" {
