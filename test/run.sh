@@ -76,3 +76,21 @@ expect_quick() {
 expect_quick 300000 'add id=1' 'revert #1'
 expect_quick 300000 'row 1 Ann' 'delete #1\nrevert #1'
 expect_quick 100000 'row 1 Ann' 'sort name\nrefresh'
+
+# Each of 100,000 rows has two conflicts. One is settled row by row, and the other all at once. If
+# either step's time grew faster than the rows that it names, this would take minutes.
+awk 'BEGIN {
+  rows = 100000
+  print "columns id stock price"
+  for (n = 1; n <= rows; n++) print "row", n, 10, 300
+  for (n = 1; n <= rows; n++) print "set #" n, "stock=9\nset #" n, "price=320"
+  for (n = 1; n <= rows; n++) print "other update id=" n, "set stock=8 price=310"
+  print "save"
+  for (n = 1; n <= rows; n++) print "take #" n, "stock"
+  print "show\nkeep all\nsave"
+}' > contested
+expect_exit 1 timeout 90 "$PROGRAM" contested
+expect_text out 'new: 200,000 conflicts, nothing written'
+expect_text out '#100000  100000  8      320    (edited; theirs: price=310)'
+expect_text out 'new: saved with 100,000 writes'
+expect_text out 'new: id=100000 stock=8 price=320'
