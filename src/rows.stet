@@ -219,17 +219,18 @@ pub fn Row.settle(edit self, choice: Choice, columns: [Size]) {
     }
     :theirs if @is_gone => @is_deleted = true
     :theirs if @is_deleted => @revert()
-    else => {
-      chosen = if columns.is_empty() {
-        List.filled_by(@cells.size, at => Size(at))
-      } else {
-        copy columns
-      }
+    _ if columns.is_empty() => @settle_cells(choice, List.filled_by(@cells.size, column => column))
+    else => @settle_cells(choice, columns)
+  }
+}
 
-      for column in chosen {
-        if @is_contested(column) { @cells[column].settle(choice) }
-      }
-    }
+fn Row.settle_cells(edit self, choice: Choice, columns: [Size]) {
+  claim are_cells_settled(old self, self, choice, columns)
+
+  for done, column in columns {
+    invariant are_cells_settled(old self, self, choice, columns[..done])
+
+    if @is_contested(column) { @cells[column].settle(choice) }
   }
 }
 
@@ -246,12 +247,22 @@ pub spec fn is_settled(before: Row, after: Row, choice: Choice, columns: [Size])
 
   if before.is_deleted and choice is :theirs { return is_reverted(before, after) }
 
+  are_cells_settled(
+    before,
+    after,
+    choice,
+    if columns.is_empty() { range_list(0, before.cells.size) } else { columns },
+  )
+}
+
+// Those of these cells that had a known conflict are settled, and nothing else changes.
+spec fn are_cells_settled(before: Row, after: Row, choice: Choice, columns: [Int]) -> Bool {
   after.id == before.id
     and after.is_deleted == before.is_deleted
     and after.is_gone == before.is_gone
     and after.cells.size == before.cells.size
     and every column, was in before.cells {
-      if is_chosen(before, columns, column) {
+      if is_known_changed(before, column) and columns.has(column) {
         is_cell_settled(was, after.cells[column], choice)
       } else {
         after.cells[column] == was

@@ -48,6 +48,7 @@ pub fn save(edit buffer: Buffer, edit target: Table) -> Plan {
       target.apply(writes) catch _ { panic("the table takes any plan that has no conflicts") }
       buffer.reload(snapshot_of(target.rows()))
     }
+    // allow(slow-guard): Checking the rows' widths costs little beside reading them.
     :conflicts(_) => buffer.reread_edited(snapshot)
   }
 
