@@ -102,12 +102,22 @@ those of the rules in NOTES.md.
   row that they've deleted, and each duplicate or null key that it would leave. It reports nothing
   else, and if there are none of those, it has no conflict. Every cell of a deleted row counts as
   edited, and a cell that's typed back to its first value doesn't (see NOTES.md).
+- **Marks.** A row is marked with just the conflicts that its last reading gives, and with the values
+  last read. While that reading is current, it has a mark exactly if a save would report that
+  someone else changed or deleted it.
+- **Settling (8, 9, 10).** `keep` and `take` do what the table above says to the known conflicts
+  that they name. Every other row is untouched, and so is every other cell, except that choosing for
+  a deleted row covers the whole row. They're refused only for a missing row or if there's nothing
+  to settle, and then change nothing. A kept cell that's still edited, or a kept delete, conflicts
+  with any value but the one that it was kept over. Once no conflict is marked, a save goes through,
+  if the edited rows are as last read and it would leave no duplicate or null key.
 - **Writes (1, 4, 5).** The table takes each of a save's writes in turn, however the rows trade
   their unique values. It ends up with the edited cells' values, with the added rows and without
   the deleted ones. Every other cell is as it was, so no temporary value is left. A row that's added
   and then deleted is never inserted, and a save that changes nothing has no writes. Planning a save
   never loops forever.
-- **Saving (6).** A save with conflicts doesn't write to the table, and keeps every edit. Any other
+- **Saving (6).** A save with conflicts doesn't write to the table, and keeps every edit. It reads
+  the edited and deleted rows again, moves none, and leaves the other rows as they were. Any other
   save sends the table one transaction, of just the writes that it returns, and leaves no edits.
 - **Comparing (7).** Given the rows of the two final tables, every row that differs is found, and no
   other.
@@ -128,8 +138,9 @@ of the wrong width.
 - The old buffer. Random sessions, with someone else writing, are compared with a plain model after
   every step (src/old_model.tests).
 - Whole sessions of the new buffer on the real table, including that a refresh reads that table, the
-  grid's order and states, how many times each conflict is listed, and that nothing panics. They're
-  compared with a plain model too, with up to five unique columns (src/model.tests).
+  grid's order and states, the order of a row's marks, how many times each conflict is listed, and
+  that nothing panics. They're compared with a plain model too, with up to five unique columns
+  (src/model.tests).
 - Passing each line of a session to both sides, and reading their final tables
   (src/comparing.tests).
 - That edits are combined. A changed row gets one write, or two if it's in a cycle, and they name

@@ -1,5 +1,7 @@
 // One row of the new buffer. It keeps the outcome of its edits and not their history, so any number
 // of them come to at most one change.
+part proofs/settling
+
 import ./grids { Choice, RowState, ShownRow, Theirs }
 import ./tables { Assignment, RowId, Snapshot, Value, assigned, key_column }
 

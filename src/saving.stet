@@ -10,7 +10,9 @@ import ./outcomes {
 import ./replaying {
   Contents, cell_of, contents_of, holder_count, holds, is_legal, key_finds_row, replay, two_holders,
 }
-import ./rows { Change, Interference, Row, interference_with, is_overtaken }
+import ./rows {
+  Change, Interference, Row, has_conflict_in, interference_with, is_current, is_overtaken,
+}
 import ./tables { Columns, RowId, Slot, Snapshot, Value, Write, key_column, snapshot_of }
 
 pub type Conflict = interference(Interference) | duplicate(Slot) | null_key(row: List<Value>)
@@ -100,6 +102,19 @@ fn plan_save(buffer: Buffer, snapshot: Snapshot) -> Plan {
   conflicts = interference.map(each => Conflict.interference(each)) + faults
   if not conflicts.is_empty() { return :conflicts(conflicts) }
   :writes(order_writes(buffer.columns, snapshot, changes))
+}
+
+// Once no conflict is marked, the save goes through, if the edited rows are as the grid last read
+// them and the wanted rows have keys and no duplicates.
+pub proof fn settled_save_goes_through(buffer: Buffer, snapshot: Snapshot) {
+  require every row in buffer.rows {
+    if row.has_edits() { is_current(row, snapshot) and not has_conflict_in(row, []) }
+  }
+
+  require is_legal(buffer.columns, contents_of(snapshot))
+  require is_legal(buffer.columns, edited_rows(buffer.rows, snapshot) + added_rows(buffer.rows))
+
+  claim if plan_save(buffer, snapshot) returns plan { plan is :writes(_) }
 }
 
 // The table's rows as the user wants them. Each is matched to the grid by its hidden id alone.
