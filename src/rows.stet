@@ -229,9 +229,7 @@ pub fn Row.settle(edit self, choice: Choice, columns: [Size]) {
 fn Row.settle_cells(edit self, choice: Choice, columns: [Size]) {
   claim are_cells_settled(old self, self, choice, columns)
 
-  for done, column in columns {
-    invariant are_cells_settled(old self, self, choice, columns[..done])
-
+  for column in columns {
     if @is_contested(column) { @cells[column].settle(choice) }
   }
 }

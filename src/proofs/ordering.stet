@@ -47,17 +47,6 @@ spec fn job_for(start: Contents, changes: [Change]) -> Job {
   job_for(start, changes[..changes.size - 1]).with_change(start, last)
 }
 
-proof fn is_untouched(start: Contents, changes: [Change], place: Int) {
-  require 0 <= place < start.size, every change in changes { place_changed(start, change) != place }
-
-  spec job = job_for(start, changes)
-  claim job.start[place] == start[place]
-    and job.goal[place] == start[place]
-    and not job.places.has(place)
-
-  if changes.size > 0 { is_untouched(start, changes[..changes.size - 1], place) }
-}
-
 // No earlier change has touched the row that this one is of.
 spec fn Job.is_open_to(self, start: Contents, change: Change) -> Bool {
   place = place_changed(start, change) else return change is :insert(_)
@@ -67,8 +56,6 @@ spec fn Job.is_open_to(self, start: Contents, change: Change) -> Bool {
 proof fn is_still_untouched(start: Contents, changes: [Change], at: Int) {
   require can_be_made(start, changes), 0 <= at < changes.size
   claim job_for(start, changes[..at]).is_open_to(start, changes[at])
-
-  if place_changed(start, changes[at]) is some(place) { is_untouched(start, changes[..at], place) }
 }
 
 proof fn keeps_deleting(

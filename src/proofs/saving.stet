@@ -87,7 +87,6 @@ proof fn faults_make_illegal(columns: Columns, rows: Contents, faults: [Conflict
   if faults.first() is some(fault) {
     // Any one fault shows that the rows aren't legal.
     prove is_fault_of(columns, rows, fault)
-    if fault is :duplicate(slot) { two_holders(columns, rows, slot) }
   } else {
     prove every row in rows {
       if row is some(values) { not is_fault_of(columns, rows, :null_key(values)) }
