@@ -102,8 +102,8 @@ those of the rules in NOTES.md.
   row that they've deleted, and each duplicate or null key that it would leave. It reports nothing
   else, and if there are none of those, it has no conflict. Every cell of a deleted row counts as
   edited, and a cell that's typed back to its first value doesn't (see NOTES.md).
-- **Marks.** A row is marked with just the conflicts that its last reading gives, and with the values
-  last read. While that reading is current, it has a mark exactly if a save would report that
+- **Marks.** A row is marked with just the conflicts that its last reading gives, and with the
+  values last read. While that reading is current, it has a mark exactly if a save would report that
   someone else changed or deleted it.
 - **Settling (8, 9, 10).** `keep` and `take` do what the table above says to the known conflicts
   that they name. Every other row is untouched, and so is every other cell, except that choosing for
