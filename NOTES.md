@@ -1,7 +1,7 @@
 # Notes
 
 ## Open questions
-There are none.
+- One more than a column's largest number can't always be its temporary value. My own edits may give that number to another row first, or it may not fit in 64 bits, and the table would then refuse a save that rule 5 says goes through. So in just those cases the save uses another number, as "Other rules" says. Are those the numbers that you want?
 
 ## Rules that must always hold
 1. A row that I add and then delete is never written.
@@ -14,6 +14,8 @@ There are none.
 8. Keeping mine overrides only the change that the grid had read. Any other change to an edited cell still makes my save report a conflict and write nothing.
 9. Settling one conflict loses none of my other edits and hides no other conflict, except that choosing for a deleted row covers the whole row.
 10. Once I've settled every conflict, my save goes through, if nobody has written since the grid last read my edited rows, and no key is null or unique value duplicated.
+11. If a column has only numbers and nulls, in the table and in my edits, my save never writes text in it.
+12. Temporary numbers cost no writes: no save takes more than it would with text for every temporary value.
 
 ## Other rules
 - It's a conflict even if someone else changed an edited cell to the very value that I typed. Two people who each take a stock of 10 down to 9 would otherwise lose a sale.
@@ -31,6 +33,11 @@ There are none.
 - A kept cell or delete conflicts again if the table's value differs from the one that I kept it over, and the report gives that one as "from".
 - Settling doesn't read or write the table or move a row, and it lasts through sorts, refreshes and changes of key. `all` takes time in proportion to the grid's size.
 - The old side skips every `keep` and `take`, and the two grids' keys aren't compared. So one that settles nothing, or names a row that the new grid doesn't have, is a mistake.
+- A row that needs temporary values takes them in one write, with one for each unique value that it gives up. A number gets a number, and text gets text.
+- A column's first temporary number is one more than its largest number when the save reads the table, counting rows that the save deletes, and ignoring nulls and text. Each further one is one more than the last. Every column counts by itself, and every save starts afresh.
+- A temporary number is passed over if the save gives it to another row before this row's last write. It isn't passed over for a row that gets it later, as an added row always does, or for this row itself.
+- After 9223372036854775807, a column's temporary numbers go on from 1, and also pass over those that the column had when the save read it or has used since.
+- Temporary text is "~1", "~2" and so on, passing over any that a unique column has or is about to have. A row uses the same one for all the text that it gives up, and uses none up if it gives up only numbers.
 - The grid starts in the order of its keys. A sort, a refresh and a save that goes through each apply the latest sort, with ties in the order of their keys. Nothing else moves a row.
 - Null sorts first, then numbers, and then text by its bytes. The number 1 and the text "1" are different values.
 - Quoted text with half of a surrogate pair, such as `"\ud83d"`, is a mistake.
