@@ -9,6 +9,7 @@ import ./replaying {
 }
 import ./rows { Change }
 import ./tables { Assignment, Columns, Slot, Snapshot, Value, Write, assigned, key_column }
+import ./temporaries { Temporaries, is_parked }
 
 pub fn slots_of(columns: Columns, values: [Value]) -> List<Slot> {
   claim every slot: Slot { result.has(slot) == holds(columns, values, slot) }
@@ -39,13 +40,13 @@ pub fn order_writes(columns: Columns, snapshot: Snapshot, changes: [Change]) -> 
   var scheduler = Scheduler { columns, job: proof_only(job_for(start, [])) }
   for _, values in snapshot {
     invariant every id, row in snapshot {
-      _rest.has(id) or is_row_covered(columns, row, scheduler.reserved, 0)
+      _rest.has(id) or is_row_covered(columns, row, scheduler.temporaries)
     }
 
     scheduler.reserve(values)
   }
 
-  prove is_covered(columns, start, scheduler.reserved, 0)
+  prove is_covered(columns, start, scheduler.temporaries)
   for at, change in changes {
     invariant scheduler.job == job_for(start, changes[..at])
       and scheduler.job.goal == changed(start, changes[..at])
@@ -106,8 +107,7 @@ type Scheduler {
   columns: Columns,
   updates: List<Update> = [],
   holders: Map<Slot, Size> = Map(),  // The index of the update that has yet to leave each slot.
-  reserved: Set<Value> = Set(),      // Values that can't be used as temporary ones.
-  temporary_count: Int = 0,
+  temporaries: Temporaries = Temporaries(),
   writes: List<Write> = [],
   job: ProofOnly<Job> = proof_only(Job {}),
 }
@@ -116,15 +116,15 @@ type Scheduler {
   }
 
 fn Scheduler.reserve(edit self, values: [Value]) {
-  claim is_row_covered(@columns, values, @reserved, 0)
-  claim every value in old @reserved { @reserved.has(value) }
+  claim is_row_covered(@columns, values, @temporaries)
+  claim @temporaries.has_all_of(old @temporaries)
 
-  for slot in slots_of(@columns, values) { @reserved.add(slot.value) }
+  @temporaries.reserve(slots_of(@columns, values))
 }
 
 fn Scheduler.add(edit self, before: [Value], after: [Value]) {
-  claim is_added(old self, self, before, after) and is_row_covered(@columns, after, @reserved, 0)
-  claim every value in old @reserved { @reserved.has(value) }
+  claim is_added(old self, self, before, after) and is_row_covered(@columns, after, @temporaries)
+  claim @temporaries.has_all_of(old @temporaries)
 
   leaving = slots_of(@columns, before).filter(slot => after[slot.column] != slot.value)
   for slot in leaving { @holders[slot] = @updates.size }
@@ -196,29 +196,9 @@ fn Scheduler.park(edit self, index: Size) {
   claim is_moved(old self, self, index)
   claim if (old self).is_sound() { @is_sound() }
 
-  temporary = @next_temporary()
-  var parked = @updates[index].current
-  for slot in @updates[index].leaving { parked[slot.column] = temporary }
-
-  proof if (old self).is_sound() { parking_is_free(old self, self, index, temporary, parked) }
+  parked = @temporaries.parked(@updates[index].current, @updates[index].leaving)
+  proof if (old self).is_sound() { parking_is_free(old self, self, index, parked) }
   @write(index, parked)
-}
-
-fn Scheduler.next_temporary(edit self) -> Value {
-  claim result is :text(_) and not @reserved.has(result)
-  claim old @temporary_count < temporary_number(result) <= @temporary_count
-
-  loop {
-    decreases Int.max_value() - @temporary_count
-
-    @temporary_count += 1
-    candidate = Value.text("~{@temporary_count}")
-
-    // Its number can be read back, so it differs from every earlier one.
-    prove temporary_number(candidate) == @temporary_count
-
-    if not @reserved.has(candidate) { return candidate }
-  }
 }
 
 // Writes only the cells that differ.

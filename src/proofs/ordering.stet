@@ -5,14 +5,13 @@ part of ordering
 // deletes so far, and `job.goal` is that after the updates so far too.
 spec fn Scheduler.is_gathering(self, start: Contents) -> Bool {
   @writes.is_empty()
-    and @temporary_count == 0
     and (every update in @updates { not update.is_started })
     and tracks(@updates, @job.places, @job.start, @job.goal)
     and @job.start.size == start.size
     and (every place, row in @job.start { row is none or row == start[place] })
     and lists_what_is_left(@columns, @updates, @holders)
-    and is_covered(@columns, start, @reserved, 0)
-    and is_covered(@columns, @job.goal, @reserved, 0)
+    and is_covered(@columns, start, @temporaries)
+    and is_covered(@columns, @job.goal, @temporaries)
 }
 
 spec fn lists_what_is_left(columns: Columns, updates: [Update], holders: Map<Slot, Size>) -> Bool {
@@ -85,10 +84,9 @@ proof fn keeps_deleting(
 spec fn is_taken_in(before: Scheduler, after: Scheduler, start: Contents, change: Change) -> Bool {
   after.columns == before.columns
     and after.writes == before.writes
-    and after.temporary_count == before.temporary_count
     and after.job == before.job.with_change(start, change)
-    and (every value in before.reserved { after.reserved.has(value) })
-    and is_row_covered(after.columns, row_after(change), after.reserved, 0)
+    and after.temporaries.has_all_of(before.temporaries)
+    and is_row_covered(after.columns, row_after(change), after.temporaries)
     and match change {
       :update(current, wanted) => is_added(before, after, current, wanted)
       :insert(_) | :delete(_) =>

@@ -15,9 +15,8 @@ spec fn Scheduler.is_sound(self) -> Bool {
     and tracks(@updates, @job.places, rows, @job.goal)
     and lists_every_blocker(@columns, @holders, @job.places, rows, @job.goal)
     and leaves_only_own_slots(@updates, @holders)
-    and @temporary_count >= 0
-    and is_covered(@columns, rows, @reserved, @temporary_count)
-    and is_covered(@columns, @job.goal, @reserved, 0)
+    and is_covered(@columns, rows, @temporaries)
+    and is_covered(@columns, @job.goal, @temporaries)
 }
 
 // Each update has a row of its own, and every other row is already as it's wanted.
@@ -60,28 +59,15 @@ spec fn leaves_only_own_slots(updates: [Update], holders: Map<Slot, Size>) -> Bo
   }
 }
 
-// Each unique value is reserved, or is one of the first `count` temporary ones.
-spec fn is_covered(columns: Columns, rows: Contents, reserved: Set<Value>, count: Int) -> Bool {
-  every row in rows { is_row_covered(columns, row, reserved, count) }
+// None of the rows' unique values can be chosen as a temporary one.
+spec fn is_covered(columns: Columns, rows: Contents, temporaries: Temporaries) -> Bool {
+  every row in rows { is_row_covered(columns, row, temporaries) }
 }
 
-spec fn is_row_covered(
-  columns: Columns,
-  row: List<Value>?,
-  reserved: Set<Value>,
-  count: Int,
-) -> Bool {
+spec fn is_row_covered(columns: Columns, row: List<Value>?, temporaries: Temporaries) -> Bool {
   every slot: Slot {
-    if holds(columns, row, slot) {
-      reserved.has(slot.value) or 1 <= temporary_number(slot.value) <= count
-    }
+    if holds(columns, row, slot) { temporaries.is_taken(slot) }
   }
-}
-
-// This is n for "~n".
-spec fn temporary_number(value: Value) -> Int {
-  opaque
-  if value is :text(text) and text.size > 0 { parsed_int(text[1..]) else 0 } else { 0 }
 }
 
 // These values make a whole row, and no other row has or wants one of their slots.
@@ -91,7 +77,7 @@ spec fn Scheduler.is_free_for(self, index: Size, values: [Value]) -> Bool {
     and values[key_column] is not :null
     and is_free_in(@columns, @rows(), place, values)
     and is_free_in(@columns, @job.goal, place, values)
-    and is_row_covered(@columns, values, @reserved, @temporary_count)
+    and is_row_covered(@columns, values, @temporaries)
 }
 
 spec fn is_free_in(columns: Columns, rows: Contents, place: Int, values: [Value]) -> Bool {
@@ -126,8 +112,7 @@ spec fn is_written(before: Scheduler, after: Scheduler, index: Size, values: [Va
   is_moved(before, after, index)
     and after.updates[index].current == values
     and after.columns == before.columns
-    and identical(after.reserved, before.reserved)
-    and after.temporary_count == before.temporary_count
+    and identical(after.temporaries, before.temporaries)
     and after.job == before.job
     and after.writes.last() is some(write)
     and after.writes == before.writes + [write]
@@ -173,7 +158,7 @@ proof fn write_stays_sound(before: Scheduler, after: Scheduler, index: Size, val
   prove tracks(after.updates, job.places, rows, job.goal)
   prove leaves_only_own_slots(after.updates, after.holders)
   prove lists_every_blocker(columns, after.holders, job.places, rows, job.goal)
-  prove is_covered(columns, rows, after.reserved, after.temporary_count)
+  prove is_covered(columns, rows, after.temporaries)
 }
 
 proof fn unblocked_is_free(scheduler: Scheduler, index: Size) {
@@ -185,31 +170,21 @@ proof fn unblocked_is_free(scheduler: Scheduler, index: Size) {
   claim scheduler.is_free_for(index, scheduler.updates[index].wanted)
 }
 
-spec fn is_parked(current: [Value], leaving: [Slot], temporary: Value, parked: [Value]) -> Bool {
-  parked.size == current.size
-    and (every slot in leaving { parked.get(slot.column) == temporary })
-    and every column, value in parked { value == temporary or value == current[column] }
-}
-
 // Nobody has or wants the temporary value, and the row has left every slot that someone wants.
-proof fn parking_is_free(
-  before: Scheduler,
-  after: Scheduler,
-  index: Size,
-  temporary: Value,
-  parked: [Value],
-) {
+proof fn parking_is_free(before: Scheduler, after: Scheduler, index: Size, parked: [Value]) {
   require before.is_sound(), index < before.updates.size
-  require identical(after, Scheduler { ..before, temporary_count: after.temporary_count })
-  require temporary is :text(_), not before.reserved.has(temporary)
-  require before.temporary_count < temporary_number(temporary) <= after.temporary_count
-  require is_parked(before.updates[index].current, before.updates[index].leaving, temporary, parked)
+  require identical(after, Scheduler { ..before, temporaries: after.temporaries })
+
+  spec update = before.updates[index]
+
+  require is_parked(before.temporaries, after.temporaries, update.current, update.leaving, parked)
+
   claim after.is_sound() and after.is_free_for(index, parked)
 
   columns = before.columns
   place = before.job.places[index]
   prove every slot: Slot {
-    if holds(columns, parked, slot) and slot.value != temporary {
+    if holds(columns, parked, slot) and before.temporaries.is_taken(slot) {
       holds(columns, before.rows()[place], slot) and not before.updates[index].leaving.has(slot)
     }
   }
