@@ -1,6 +1,6 @@
 // Turns changes into writes that the table will take. It checks its unique columns after every
 // write, so a row has to give up a value before another row takes it.
-part proofs/ordering, proofs/scheduler
+part proofs/ordering, proofs/scheduler, proofs/writer
 
 import ./outcomes { can_be_made, changed, inserted, outcome, place_changed, row_after }
 import ./replaying {
@@ -38,18 +38,19 @@ pub fn order_writes(columns: Columns, snapshot: Snapshot, changes: [Change]) -> 
   var deletes = List<Write>()
   var inserts = List<Write>()
   var scheduler = Scheduler { columns, job: proof_only(job_for(start, [])) }
+  var temporaries = Temporaries()
   for _, values in snapshot {
     invariant every id, row in snapshot {
-      _rest.has(id) or is_row_covered(columns, row, scheduler.temporaries)
+      _rest.has(id) or is_row_covered(columns, row, temporaries)
     }
 
-    scheduler.reserve(values)
+    temporaries.reserve(slots_of(columns, values))
   }
 
-  prove is_covered(columns, start, scheduler.temporaries)
   for at, change in changes {
     invariant scheduler.job == job_for(start, changes[..at])
       and scheduler.job.goal == changed(start, changes[..at])
+    invariant is_covered(columns, start, temporaries)
     invariant if is_possible { scheduler.is_gathering(start) }
     invariant if is_possible { replay(columns, start, deletes) == scheduler.job.start }
     invariant inserts.size == inserted(changes[..at]).size
@@ -65,7 +66,7 @@ pub fn order_writes(columns: Columns, snapshot: Snapshot, changes: [Change]) -> 
       :delete(before) => deletes.push(:delete(before[key_column]))
       :update(before, after) => scheduler.add(before, after)
       :insert(after) => {
-        scheduler.reserve(after)
+        temporaries.reserve(slots_of(columns, after))
         inserts.push(:insert(after))
       }
     }
@@ -80,19 +81,29 @@ pub fn order_writes(columns: Columns, snapshot: Snapshot, changes: [Change]) -> 
   }
 
   spec job = scheduler.job
+  spec gathered = scheduler
+  scheduler.order_all()
+  var writer = Writer {
+    columns,
+    updates: scheduler.updates,
+    order: scheduler.order,
+    temporaries,
+    job: scheduler.job,
+  }
+
   proof if is_possible {
     front_is_legal(columns, job.goal, inserted(changes))
-    gathered_is_sound(scheduler, start)
+    scheduled_is_sound(gathered, writer, start)
   }
 
-  scheduler.write_all()
+  writer.write_all()
   proof if is_possible {
     inserts_go_through(columns, job.goal, inserted(changes), inserts)
-    replay_joins(columns, start, deletes, scheduler.writes)
-    replay_joins(columns, start, deletes + scheduler.writes, inserts)
+    replay_joins(columns, start, deletes, writer.writes)
+    replay_joins(columns, start, deletes + writer.writes, inserts)
   }
 
-  deletes + scheduler.writes + inserts
+  deletes + writer.writes + inserts
 }
 
 type Update {
@@ -100,6 +111,7 @@ type Update {
   wanted: List<Value>,
   leaving: List<Slot>,  // The slots that the row starts with and gives up.
   is_started: Bool = false,
+  last_turn: Size = 0,  // Its last place in the order, once it has one.
 }
 
 // Orders the updates, by a depth-first search for the rows that are in each one's way.
@@ -107,57 +119,49 @@ type Scheduler {
   columns: Columns,
   updates: List<Update> = [],
   holders: Map<Slot, Size> = Map(),  // The index of the update that has yet to leave each slot.
-  temporaries: Temporaries = Temporaries(),
-  writes: List<Write> = [],
+  order: List<Size> = [],            // The index of the update that writes at each turn.
   job: ProofOnly<Job> = proof_only(Job {}),
 }
   claim every slot, index in @holders {
     index < @updates.size and @updates[index].leaving.has(slot)
   }
 
-fn Scheduler.reserve(edit self, values: [Value]) {
-  claim is_row_covered(@columns, values, @temporaries)
-  claim @temporaries.has_all_of(old @temporaries)
-
-  @temporaries.reserve(slots_of(@columns, values))
-}
-
 fn Scheduler.add(edit self, before: [Value], after: [Value]) {
-  claim is_added(old self, self, before, after) and is_row_covered(@columns, after, @temporaries)
-  claim @temporaries.has_all_of(old @temporaries)
+  claim is_added(old self, self, before, after)
 
   leaving = slots_of(@columns, before).filter(slot => after[slot.column] != slot.value)
   for slot in leaving { @holders[slot] = @updates.size }
   @updates.push(Update { current: before, wanted: after, leaving })
-  @reserve(after)
 }
 
-fn Scheduler.write_all(edit self) {
+fn Scheduler.order_all(edit self) {
   spec is_ready = (old self).is_sound() and (old self).has_finished_all_but([])
-  claim if is_ready { replay(@columns, @job.start, @writes) == @job.goal }
-  claim if @updates.is_empty() { @writes == old @writes }
+  claim are_same_updates(old @updates, @updates)
+  claim if is_ready { is_schedule(@columns, @updates, @order) }
+  claim if @updates.is_empty() { @order == old @order }
 
   for index in 0..@updates.size {
+    invariant are_same_updates(old @updates, @updates)
     invariant every earlier in 0..index { @updates[earlier].is_started }
     invariant if is_ready { @is_sound() and @has_finished_all_but([]) }
 
-    if not @updates[index].is_started { @write_after_blockers(index) }
+    if not @updates[index].is_started { @order_after_blockers(index) }
   }
 }
 
 // This keeps its own stack, since renumbering a table makes a chain as long as the table.
-fn Scheduler.write_after_blockers(edit self, first: Size) {
-  claim if (old self).is_sound() { @is_sound() }
-  claim if (old self).has_finished_all_but([]) { @has_finished_all_but([]) }
-  claim @updates.size == old @updates.size
+fn Scheduler.order_after_blockers(edit self, first: Size) {
+  spec is_ready = (old self).is_sound() and (old self).has_finished_all_but([])
+  claim if is_ready { @is_sound() and @has_finished_all_but([]) }
+  claim are_same_updates(old @updates, @updates)
   claim every i, update in @updates {
     update.is_started or not (i == first or (old @updates)[i].is_started)
   }
 
   var waiting: List<Size> = [first]
   while waiting.last() is some(index) {
-    invariant if (old self).is_sound() { @is_sound() }
-    invariant if (old self).has_finished_all_but([]) { @has_finished_all_but(waiting) }
+    invariant if is_ready { @is_sound() and @has_finished_all_but(waiting) }
+    invariant are_same_updates(old @updates, @updates)
     invariant every i, update in @updates {
       update.is_started or not ((i == first and not waiting.has(i)) or (old @updates)[i].is_started)
     }
@@ -166,12 +170,13 @@ fn Scheduler.write_after_blockers(edit self, first: Size) {
 
     @updates[index].is_started = true
     match @blocker_of(index) {
-      // The blocker is itself waiting for this update, so they're in a cycle.
-      some(blocker) if @updates[blocker].is_started => @park(blocker)
+      // The blocker is itself waiting for this update, so they're in a cycle. It gets an extra
+      // turn.
+      some(blocker) if @updates[blocker].is_started => @give_turn(blocker)
       some(blocker) => waiting.push(blocker)
       none => {
-        proof if @is_sound() { unblocked_is_free(self, index) }
-        @write(index, @updates[index].wanted)
+        @updates[index].last_turn = @order.size
+        @give_turn(index)
         _ = waiting.pop()
       }
     }
@@ -191,18 +196,88 @@ fn Scheduler.blocker_of(self, index: Size) -> Size? {
   none
 }
 
-// Moves a row out of all the slots that it's leaving, so it never has to be parked again.
-fn Scheduler.park(edit self, index: Size) {
-  claim is_moved(old self, self, index)
+// A row's first turn moves it out of all the slots that it's leaving, so it blocks nobody again.
+fn Scheduler.give_turn(edit self, index: Size) {
+  claim has_had_turn(old self, self, index)
   claim if (old self).is_sound() { @is_sound() }
 
-  parked = @temporaries.parked(@updates[index].current, @updates[index].leaving)
-  proof if (old self).is_sound() { parking_is_free(old self, self, index, parked) }
-  @write(index, parked)
+  @order.push(index)
+  leaving = @updates[index].leaving
+  for at, slot in leaving {
+    invariant @holders.size + Int(leaving[..at].any(left => (old @holders).has(left)))
+      <= old @holders.size
+    invariant every other: Slot {
+      @holders.get(other) == if leaving[..at].has(other) { none } else { (old @holders).get(other) }
+    }
+
+    @holders.swap_remove(slot)
+  }
+}
+
+// Makes a write for each turn in the scheduler's order.
+type Writer {
+  columns: Columns,
+  updates: List<Update>,
+  order: List<Size>,
+  temporaries: Temporaries,
+  writes: List<Write> = [],
+  job: ProofOnly<Job>,
+}
+
+fn Writer.write_all(edit self) {
+  spec is_ready = (old self).is_sound() and (old @writes).is_empty()
+  claim if is_ready { replay(@columns, @job.start, @writes) == @job.goal }
+  claim @writes.size == old @writes.size + @order.size
+
+  for at, update in @updates {
+    invariant @temporaries.has_all_of(old @temporaries)
+    invariant has_reserved(@columns, @updates[..at], @temporaries)
+
+    @temporaries.reserve(slots_of(@columns, update.wanted))
+  }
+
+  for turn in 0..@order.size {
+    invariant @writes.size == old @writes.size + turn
+    invariant if is_ready {
+      @is_sound() and has_reserved(@columns, @updates, @temporaries)
+    }
+
+    @take_turn(turn)
+  }
+}
+
+// A row that has a later turn is parked on temporary values until then.
+fn Writer.take_turn(edit self, turn: Size) {
+  spec is_ready = (old self).is_sound()
+    and has_reserved(old @columns, old @updates, old @temporaries)
+    and turn == old @writes.size
+  claim if is_ready {
+    @is_sound() and has_reserved(@columns, @updates, @temporaries)
+  }
+
+  claim @writes.size == old @writes.size + 1
+
+  index = @order[turn]
+  update = @updates[index]
+  values = if turn < update.last_turn {
+    @temporaries.parked(update.current, update.leaving)
+  } else {
+    update.wanted
+  }
+
+  proof if is_ready {
+    if turn < update.last_turn {
+      parking_is_free(old self, self, index, values)
+    } else {
+      wanted_is_free(self, index)
+    }
+  }
+
+  @write(index, values)
 }
 
 // Writes only the cells that differ.
-fn Scheduler.write(edit self, index: Size, take values: List<Value>) {
+fn Writer.write(edit self, index: Size, take values: List<Value>) {
   claim is_written(old self, self, index, values)
   claim if (old self).is_sound() and (old self).is_free_for(index, values) { @is_sound() } by {
     write_stays_sound(old self, self, index, values)
@@ -223,14 +298,4 @@ fn Scheduler.write(edit self, index: Size, take values: List<Value>) {
 
   @writes.push(:update(update.current[key_column], assignments))
   update.current = values
-  for at, slot in update.leaving {
-    invariant @holders.size + Int(update.leaving[..at].any(left => (old @holders).has(left)))
-      <= old @holders.size
-    invariant every other: Slot {
-      @holders.get(other)
-        == if update.leaving[..at].has(other) { none } else { (old @holders).get(other) }
-    }
-
-    @holders.swap_remove(slot)
-  }
 }

@@ -4,14 +4,12 @@ part of ordering
 // The state of a scheduler that's still being given its updates. `job.start` is the table after the
 // deletes so far, and `job.goal` is that after the updates so far too.
 spec fn Scheduler.is_gathering(self, start: Contents) -> Bool {
-  @writes.is_empty()
+  @order.is_empty()
     and (every update in @updates { not update.is_started })
     and tracks(@updates, @job.places, @job.start, @job.goal)
     and @job.start.size == start.size
     and (every place, row in @job.start { row is none or row == start[place] })
     and lists_what_is_left(@columns, @updates, @holders)
-    and is_covered(@columns, start, @temporaries)
-    and is_covered(@columns, @job.goal, @temporaries)
 }
 
 spec fn lists_what_is_left(columns: Columns, updates: [Update], holders: Map<Slot, Size>) -> Bool {
@@ -83,10 +81,8 @@ proof fn keeps_deleting(
 // All that taking in one change does to the scheduler.
 spec fn is_taken_in(before: Scheduler, after: Scheduler, start: Contents, change: Change) -> Bool {
   after.columns == before.columns
-    and after.writes == before.writes
+    and after.order == before.order
     and after.job == before.job.with_change(start, change)
-    and after.temporaries.has_all_of(before.temporaries)
-    and is_row_covered(after.columns, row_after(change), after.temporaries)
     and match change {
       :update(current, wanted) => is_added(before, after, current, wanted)
       :insert(_) | :delete(_) =>
@@ -120,11 +116,11 @@ proof fn keeps_gathering(before: Scheduler, after: Scheduler, start: Contents, c
   prove lists_what_is_left(after.columns, after.updates, after.holders)
 }
 
-proof fn gathered_is_sound(scheduler: Scheduler, start: Contents) {
-  require scheduler.is_gathering(start)
-  require is_legal(scheduler.columns, start), is_legal(scheduler.columns, scheduler.job.goal)
-  claim scheduler.is_sound() and scheduler.has_finished_all_but([])
-
-  job = scheduler.job
-  prove lists_every_blocker(scheduler.columns, scheduler.holders, job.places, job.start, job.goal)
+proof fn scheduled_is_sound(gathered: Scheduler, writer: Writer, start: Contents) {
+  require gathered.is_gathering(start), are_same_updates(gathered.updates, writer.updates)
+  require writer.columns == gathered.columns, writer.job == gathered.job, writer.writes.is_empty()
+  require is_legal(writer.columns, start), is_legal(writer.columns, writer.job.goal)
+  require is_schedule(writer.columns, writer.updates, writer.order)
+  require is_covered(writer.columns, start, writer.temporaries)
+  claim writer.is_sound()
 }
