@@ -9,7 +9,8 @@ proposed writes, any conflicts and the final rows that differ.
 - **The new buffer** is in Stet, in src/, and saves to the same Go table. It combines each row's
   edits, follows rows by the table's hidden ids, and writes nothing if there's a conflict. It orders
   its writes so that a unique value is freed before it's taken. When rows trade values, one of them
-  holds a temporary value such as `"~1"` inside the transaction.
+  holds a temporary value inside the transaction. For a number, that's the next one above the
+  column's largest, and for text it's `"~1"`, `"~2"` and so on. NOTES.md has the details.
 
 ## Running it
 
@@ -31,9 +32,9 @@ Give it any number of session files, or one session on standard input.
         update id=1 set id=2  <- another row has id=2
         update id=2 set id=1
       new: saved with 3 writes
-        update id=1 set id="~1"
+        update id=1 set id=3
         update id=2 set id=1
-        update id="~1" set id=2
+        update id=3 set id=2
     2 final rows differ
       old: id=1 name="Ann"
       new: id=1 name="Bo"

@@ -29,6 +29,13 @@ test "each example prints the report that's beside it" {
     ("keep-duplicate", exit_same),
     ("typed-back", exit_same),
     ("reread", exit_different),
+    ("swap-ids", exit_different),
+    ("reorder", exit_different),
+    ("swap-pairs", exit_different),
+    ("swap-columns", exit_same),
+    ("swap-text", exit_different),
+    ("swap-unseen", exit_different),
+    ("swap-negative", exit_different),
   )
   Env.arguments = ["{name}.session"]
   expect main() == exit_code and Stdout.out == expected_report(name)

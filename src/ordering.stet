@@ -9,7 +9,7 @@ import ./replaying {
 }
 import ./rows { Change }
 import ./tables { Assignment, Columns, Slot, Snapshot, Value, Write, assigned, key_column }
-import ./temporaries { Temporaries, is_parked }
+import ./temporaries { Temporaries, after_every_turn, is_parked }
 
 pub fn slots_of(columns: Columns, values: [Value]) -> List<Slot> {
   claim every slot: Slot { result.has(slot) == holds(columns, values, slot) }
@@ -41,16 +41,16 @@ pub fn order_writes(columns: Columns, snapshot: Snapshot, changes: [Change]) -> 
   var temporaries = Temporaries()
   for _, values in snapshot {
     invariant every id, row in snapshot {
-      _rest.has(id) or is_row_covered(columns, row, temporaries)
+      _rest.has(id) or is_row_covered(columns, row, temporaries, 0)
     }
 
-    temporaries.reserve(slots_of(columns, values))
+    temporaries.add_stored(slots_of(columns, values))
   }
 
   for at, change in changes {
     invariant scheduler.job == job_for(start, changes[..at])
       and scheduler.job.goal == changed(start, changes[..at])
-    invariant is_covered(columns, start, temporaries)
+    invariant is_covered(columns, start, temporaries, 0)
     invariant if is_possible { scheduler.is_gathering(start) }
     invariant if is_possible { replay(columns, start, deletes) == scheduler.job.start }
     invariant inserts.size == inserted(changes[..at]).size
@@ -66,7 +66,7 @@ pub fn order_writes(columns: Columns, snapshot: Snapshot, changes: [Change]) -> 
       :delete(before) => deletes.push(:delete(before[key_column]))
       :update(before, after) => scheduler.add(before, after)
       :insert(after) => {
-        temporaries.reserve(slots_of(columns, after))
+        temporaries.reserve(slots_of(columns, after), after_every_turn)
         inserts.push(:insert(after))
       }
     }
@@ -233,7 +233,7 @@ fn Writer.write_all(edit self) {
     invariant @temporaries.has_all_of(old @temporaries)
     invariant has_reserved(@columns, @updates[..at], @temporaries)
 
-    @temporaries.reserve(slots_of(@columns, update.wanted))
+    @temporaries.reserve(slots_of(@columns, update.wanted), update.last_turn)
   }
 
   for turn in 0..@order.size {
@@ -260,7 +260,7 @@ fn Writer.take_turn(edit self, turn: Size) {
   index = @order[turn]
   update = @updates[index]
   values = if turn < update.last_turn {
-    @temporaries.parked(update.current, update.leaving)
+    @temporaries.parked(update.current, update.leaving, update.last_turn)
   } else {
     update.wanted
   }

@@ -1,5 +1,7 @@
 // The real Go table is the judge of each order.
-import ./fixtures { ann, bo, contents, cy, id_column, people_columns, person, table_of, update }
+import ./fixtures {
+  ann, bo, contents, cy, email_column, id_column, people_columns, person, table_of, update,
+}
 import ./model { by_tag, check_combined }
 import ./tables { snapshot_of }
 
@@ -25,22 +27,60 @@ test "deletes come first, then updates from the free end of a chain, and then in
 
 test "a swap parks one row" {
   expect writes_for([ann, bo], [rekey(ann, 2), rekey(bo, 1)]) == [
-    update(1, id_column, :text("~1")),
+    update(1, id_column, :number(3)),
     update(2, id_column, :number(1)),
-    :update(:text("~1"), [Assignment { column: id_column, value: :number(2) }]),
+    update(3, id_column, :number(2)),
   ]
 }
 
 fn keyed(key: Str) -> List<Value> { [:text(key), :null, :null] }
 
-test "a temporary value is none that the table has or is about to have" {
+test "temporary text is none that the table has or is about to have" {
   changes: List<Change> = [
     :update(cy, keyed("~2")),
     :insert(keyed("~3")),
-    rekey(ann, 2),
-    rekey(bo, 1),
+    :update(keyed("a"), keyed("b")),
+    :update(keyed("b"), keyed("a")),
   ]
-  expect writes_for([ann, bo, cy, keyed("~1")], changes)[1] == update(1, id_column, :text("~4"))
+  expect writes_for([keyed("a"), keyed("b"), cy, keyed("~1")], changes)[1]
+    == :update(:text("a"), [Assignment { column: id_column, value: :text("~4") }])
+}
+
+test "a temporary number is passed over if another row has taken it already" {
+  expect writes_for([ann, bo, cy], [rekey(cy, 4), rekey(ann, 2), rekey(bo, 1)]) == [
+    update(3, id_column, :number(4)),
+    update(1, id_column, :number(5)),
+    update(2, id_column, :number(1)),
+    update(5, id_column, :number(2)),
+  ]
+}
+
+test "a temporary number is passed over if another row takes it while this one waits" {
+  // Ann is parked for Bo's sake before the search comes to Cy, whose email she wants.
+  changes: List<Change> = [
+    :update(ann, person(2, "cy@x", "Ann")),
+    rekey(bo, 1),
+    :update(cy, person(4, "new@x", "Cy")),
+  ]
+  expect writes_for([ann, bo, cy], changes)[0] == :update(:number(1), [
+    Assignment { column: id_column, value: :number(5) },
+    Assignment { column: email_column, value: :text("~1") },
+  ])
+}
+
+test "a temporary number isn't passed over for a row that takes it afterwards" {
+  later = each(rekey(cy, 4), Change.insert(person(4, "di@x", "Di")))
+  expect writes_for([ann, bo, cy], [rekey(ann, 2), rekey(bo, 1), later])[0]
+    == update(1, id_column, :number(4))
+}
+
+test "a row can be parked on the number that it wants" {
+  changes: List<Change> = [
+    :update(ann, person(3, "bo@x", "Ann")),
+    :update(bo, person(2, "ann@x", "Bo")),
+  ]
+  expect writes_for([ann, bo], changes)[1..]
+    == [update(2, email_column, :text("ann@x")), update(3, email_column, :text("bo@x"))]
 }
 
 // Every way to give `count` rows different numbers below `limit`.

@@ -1,50 +1,114 @@
 // Chooses the values that a row holds while it waits for other rows to give up theirs.
 import ./tables { Slot, Value }
 
+// Time is counted in turns, with one for each of a save's updates to the table.
+pub const after_every_turn = Int.max_value()
+
 pub type Temporaries {
   texts: Set<Value> = Set(),  // The text that can't be used, in any column.
   text_count: Int = 0,
+  numbers: Map<Slot, Int> = Map(),       // The turn from which each of these can't be used.
+  last_numbers: Map<Size, Int> = Map(),  // For each column, the number to count on from.
 }
 
 pub fn Temporaries.new() -> Temporaries { Temporaries {} }
 
-pub spec fn Temporaries.is_taken(self, slot: Slot) -> Bool { @texts.has(slot.value) }
+pub spec fn Temporaries.taken_from(self, slot: Slot) -> Int {
+  if slot.value is :number(_) { return @numbers.get(slot) else after_every_turn }
+  if @texts.has(slot.value) { 0 } else { after_every_turn }
+}
 
 pub spec fn Temporaries.has_all_of(self, earlier: Temporaries) -> Bool {
-  every slot: Slot { @is_taken(slot) or not earlier.is_taken(slot) }
+  every slot: Slot { @taken_from(slot) <= earlier.taken_from(slot) }
 }
 
-pub fn Temporaries.reserve(edit self, slots: [Slot]) {
-  claim @has_all_of(old self) and every slot in slots { @is_taken(slot) }
+// Takes in the slots of a row that the table has when the save reads it.
+pub fn Temporaries.add_stored(edit self, slots: [Slot]) {
+  claim @has_all_of(old self) and every slot in slots { @taken_from(slot) <= 0 }
 
-  for slot in slots { @texts.add(slot.value) }
+  @reserve(slots, 0)
+  for slot in slots {
+    if slot.value is :number(number) {
+      edit largest = @last_numbers.get_or_insert(slot.column, number)
+      largest = max(largest, number)
+    }
+  }
 }
 
-// Each value that the row is leaving has given way to one that wasn't taken, and now is.
+// A number can still be used before the turn that it's reserved from, but text can't.
+pub fn Temporaries.reserve(edit self, slots: [Slot], from_turn: Int) {
+  require from_turn >= 0
+  claim @has_all_of(old self) and every slot in slots { @taken_from(slot) <= from_turn }
+
+  for slot in slots {
+    if slot.value is :number(_) {
+      edit earliest = @numbers.get_or_insert(slot, from_turn)
+      earliest = min(earliest, from_turn)
+    } else {
+      @texts.add(slot.value)
+    }
+  }
+}
+
+// Each value that the row is leaving has given way to one that was free until its last turn, and is
+// now taken.
 pub spec fn is_parked(
   before: Temporaries,
   after: Temporaries,
   row: [Value],
   leaving: [Slot],
+  last_turn: Int,
   parked: [Value],
 ) -> Bool {
   after.has_all_of(before) and parked.size == row.size and every column, value in parked {
     slot = Slot { column, value }
     if leaving.any(left => left.column == column) {
-      value is not :null and after.is_taken(slot) and not before.is_taken(slot)
+      value is not :null and after.taken_from(slot) <= 0 and before.taken_from(slot) >= last_turn
     } else {
       value == row[column]
     }
   }
 }
 
-// Returns the row with a temporary value in place of each one that it's leaving.
-pub fn Temporaries.parked(edit self, take row: List<Value>, leaving: [Slot]) -> List<Value> {
-  claim is_parked(old self, self, old row, leaving, result)
+// Returns the row with a temporary value in place of each one that it's leaving. It holds them
+// until its last turn.
+pub fn Temporaries.parked(
+  edit self,
+  take row: List<Value>,
+  leaving: [Slot],
+  last_turn: Size,
+) -> List<Value> {
+  claim is_parked(old self, self, old row, leaving, last_turn, result)
 
-  text = @next_text()
-  for slot in leaving { row[slot.column] = text }
+  var text: Value = :null  // All the text that a row leaves shares one.
+  for slot in leaving {
+    if slot.value is :number(_) {
+      row[slot.column] = :number(@next_number(slot.column, last_turn))
+    } else {
+      if text is :null { text = @next_text() }
+      row[slot.column] = text
+    }
+  }
+
   row
+}
+
+fn Temporaries.next_number(edit self, column: Size, last_turn: Size) -> Int {
+  number = @free_number_after(@last_numbers[column], column, last_turn)
+  @last_numbers[column] = number
+  @numbers[Slot { column, value: :number(number) }] = 0
+  number
+}
+
+fn Temporaries.free_number_after(self, last: Int, column: Size, last_turn: Size) -> Int {
+  var number = last
+  loop {
+    decreases Int.max_value() - number
+
+    number += 1
+    taken_from = @numbers.get(Slot { column, value: :number(number) }) else after_every_turn
+    if taken_from >= last_turn { return number }
+  }
 }
 
 fn Temporaries.next_text(edit self) -> Value {

@@ -15,7 +15,7 @@ spec fn Writer.is_sound(self) -> Bool {
     and tracks(@updates, @job.places, rows, @job.goal)
     and keeps_turns(@updates, @order, @writes.size)
     and makes_way_in_time(@columns, @updates, @order, @writes.size)
-    and is_covered(@columns, rows, @temporaries)
+    and is_covered(@columns, rows, @temporaries, @writes.size)
 }
 
 // Each update has a row of its own, and every other row is already as it's wanted.
@@ -41,13 +41,15 @@ spec fn keeps_turns(updates: [Update], order: [Size], turn: Int) -> Bool {
   }
 }
 
-// If a row has a unique value that another row wants, it has a turn to leave it first.
+// If a row has a unique value that another row wants, it has a turn to leave it first. Any turn
+// will do for a value that it started with, but a temporary one stays until its last.
 spec fn makes_way_in_time(columns: Columns, updates: [Update], order: [Size], turn: Int) -> Bool {
   every slot: Slot {
     every i, holder in updates {
       every j, taker in updates {
         if i != j and holds(columns, holder.current, slot) and holds(columns, taker.wanted, slot) {
-          holder.leaving.has(slot) and has_turn_in(order, i, turn, taker.last_turn)
+          holder.last_turn < taker.last_turn
+            or (holder.leaving.has(slot) and has_turn_in(order, i, turn, taker.last_turn))
         }
       }
     }
@@ -55,22 +57,29 @@ spec fn makes_way_in_time(columns: Columns, updates: [Update], order: [Size], tu
 }
 
 spec fn has_reserved(columns: Columns, updates: [Update], temporaries: Temporaries) -> Bool {
-  every update in updates { is_row_covered(columns, update.wanted, temporaries) }
-}
-
-// None of the rows' unique values can be chosen as a temporary one.
-spec fn is_covered(columns: Columns, rows: Contents, temporaries: Temporaries) -> Bool {
-  every row in rows { is_row_covered(columns, row, temporaries) }
-}
-
-spec fn is_row_covered(columns: Columns, row: List<Value>?, temporaries: Temporaries) -> Bool {
-  every slot: Slot {
-    if holds(columns, row, slot) { temporaries.is_taken(slot) }
+  every update in updates {
+    is_row_covered(columns, update.wanted, temporaries, update.last_turn)
   }
 }
 
-// It's this row's turn, these values make a whole row, and no other row has or wants one of their
-// slots.
+// None of the rows' unique values can be chosen as a temporary one from this turn on.
+spec fn is_covered(columns: Columns, rows: Contents, temporaries: Temporaries, turn: Int) -> Bool {
+  every row in rows { is_row_covered(columns, row, temporaries, turn) }
+}
+
+spec fn is_row_covered(
+  columns: Columns,
+  row: List<Value>?,
+  temporaries: Temporaries,
+  turn: Int,
+) -> Bool {
+  every slot: Slot {
+    if holds(columns, row, slot) { temporaries.taken_from(slot) <= turn }
+  }
+}
+
+// It's this row's turn, these values make a whole row, and no other row has one of their slots, or
+// wants one before this row is done.
 spec fn Writer.is_free_for(self, index: Size, values: [Value]) -> Bool {
   place = @job.places.get(index) else return false
   update = @updates.get(index) else return false
@@ -79,8 +88,16 @@ spec fn Writer.is_free_for(self, index: Size, values: [Value]) -> Bool {
     and values.size == @columns.size
     and values[key_column] is not :null
     and is_free_in(@columns, @rows(), place, values)
-    and is_free_in(@columns, @job.goal, place, values)
-    and is_row_covered(@columns, values, @temporaries)
+    and (every slot: Slot {
+      every other, taker in @updates {
+        if other != index
+            and holds(@columns, values, slot)
+            and holds(@columns, taker.wanted, slot) {
+          update.last_turn < taker.last_turn
+        }
+      }
+    })
+    and is_row_covered(@columns, values, @temporaries, @writes.size + 1)
 }
 
 spec fn is_free_in(columns: Columns, rows: Contents, place: Int, values: [Value]) -> Bool {
@@ -130,7 +147,7 @@ proof fn write_stays_sound(before: Writer, after: Writer, index: Size, values: [
   prove tracks(after.updates, job.places, rows, job.goal)
   prove keeps_turns(after.updates, after.order, after.writes.size)
   prove makes_way_in_time(columns, after.updates, after.order, after.writes.size)
-  prove is_covered(columns, rows, after.temporaries)
+  prove is_covered(columns, rows, after.temporaries, after.writes.size)
 }
 
 proof fn wanted_is_free(writer: Writer, index: Size) {
@@ -140,7 +157,8 @@ proof fn wanted_is_free(writer: Writer, index: Size) {
   claim writer.is_free_for(index, writer.updates[index].wanted)
 }
 
-// Nobody has or wants the temporary values, and the row has left every slot that someone wants.
+// Nobody has the temporary values or wants them in time to clash, and the row has left every slot
+// that someone wants.
 proof fn parking_is_free(before: Writer, after: Writer, index: Size, parked: [Value]) {
   require before.is_sound(), has_reserved(before.columns, before.updates, before.temporaries)
   require identical(after, Writer { ..before, temporaries: after.temporaries })
@@ -149,7 +167,9 @@ proof fn parking_is_free(before: Writer, after: Writer, index: Size, parked: [Va
   spec update = before.updates[index]
 
   require before.writes.size < update.last_turn
-  require is_parked(before.temporaries, after.temporaries, update.current, update.leaving, parked)
+  require is_parked(
+    before.temporaries, after.temporaries, update.current, update.leaving, update.last_turn, parked,
+  )
 
   claim after.is_sound() and after.is_free_for(index, parked)
 }
