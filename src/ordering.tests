@@ -83,6 +83,29 @@ test "a row can be parked on the number that it wants" {
     == [update(2, email_column, :text("ann@x")), update(3, email_column, :text("bo@x"))]
 }
 
+// Swaps the first two keys, then the next two, and so on. Returns the temporary keys.
+fn keys_parked_on(ids: [Int]) -> List<Value> {
+  rows = ids.map(id => person(id, "{id}@x", "Ann"))
+  changes = List.filled_by(ids.size, at => rekey(rows[at], ids[at ^ 1]))
+  writes_for(rows, changes).chunks(3).map(swap => {
+    :update(key, _) = swap[2] else panic("a swap has only updates")
+    key
+  })
+}
+
+test "after the largest 64-bit number, temporary numbers go on from 1" {
+  top = Int.max_value()
+  expect keys_parked_on([top, Int.min_value()]) == [:number(1)]
+  expect keys_parked_on([1, 2, 4, top - 1, 7, 8]) == [:number(top), :number(3), :number(5)]
+}
+
+test "they also go on from 1 if another row has just taken the largest" {
+  top = Int.max_value()
+  last = person(top - 1, "cy@x", "Cy")
+  expect writes_for([ann, bo, last], [rekey(last, top), rekey(ann, 2), rekey(bo, 1)])[1]
+    == update(1, id_column, :number(3))
+}
+
 // Every way to give `count` rows different numbers below `limit`.
 fn arrangements(count: Int, limit: Int) -> List<List<Int>> {
   if count == 0 { return [[]] }

@@ -93,22 +93,25 @@ pub fn Temporaries.parked(
   row
 }
 
+// If no 64-bit number is left above the last, the save still has to go through, and without text.
 fn Temporaries.next_number(edit self, column: Size, last_turn: Size) -> Int {
   number = @free_number_after(@last_numbers[column], column, last_turn)
+    else @free_number_after(0, column, last_turn)
+    else panic("no column holds every positive number")
   @last_numbers[column] = number
   @numbers[Slot { column, value: :number(number) }] = 0
   number
 }
 
-fn Temporaries.free_number_after(self, last: Int, column: Size, last_turn: Size) -> Int {
+fn Temporaries.free_number_after(self, last: Int, column: Size, last_turn: Size) -> Int? {
   var number = last
-  loop {
-    decreases Int.max_value() - number
-
+  while number < Int.max_value() {
     number += 1
     taken_from = @numbers.get(Slot { column, value: :number(number) }) else after_every_turn
     if taken_from >= last_turn { return number }
   }
+
+  none
 }
 
 fn Temporaries.next_text(edit self) -> Value {
