@@ -336,6 +336,69 @@ pub fn check_combined(writes: [Write], before: Rows, after: Rows, columns: Colum
   }
 }
 
+// The row that each update writes, as that write leaves it.
+pub fn rows_updated(writes: [Write], before: Rows) -> List<List<Value>> {
+  var rows = before.values(), updated = List<List<Value>>()
+  for write in writes {
+    if write is :delete(key) { rows.retain(row => row[0] != key) }
+    if write is :update(key, assignments) {
+      edit row = rows.first_where(stored => stored[0] == key) else panic("the row is stored")
+      for cell in assignments { row[cell.column] = cell.value }
+      updated.push(row)
+    }
+  }
+
+  updated
+}
+
+fn numbers_in(rows: [List<Value>], column: Int) -> List<Int> {
+  rows.filter_map(row => if row[column] is :number(number) { some(number) } else { none })
+}
+
+fn has_unique(rows: [List<Value>], columns: Columns, value: Value) -> Bool {
+  rows.any(row => any column, cell in row { columns[column].is_unique and cell == value })
+}
+
+// The first of a row's two writes has just the temporary values that NOTES.md gives.
+pub fn check_temporaries(writes: [Write], before: Rows, after: Rows, columns: Columns) {
+  var used = List.filled(columns.size, List<Int>()), text_count = 0
+  updated = rows_updated(writes, before)
+  for at, row in updated {
+    tag = tag_of(row)
+    last = updated.find_last_where(other => tag_of(other) == tag) else at
+    if last == at { continue }
+
+    done_sooner = updated[..last]
+      .map(other => tag_of(other))
+      .filter(other => updated[last..].all(later => tag_of(later) != other))
+      .map(other => after[other])
+    var expected = before[tag], has_text = false
+    for column, value in before[tag] {
+      if not columns[column].is_unique or value == after[tag][column] { continue }
+      if value is :number(_) {
+        stored = numbers_in(before.values(), column)
+        unusable = stored + used[column] + numbers_in(done_sooner, column)
+        var number = used[column].last() else stored.max() else panic("this row has a number")
+        while unusable.has(number) { number = number.checked_add(1) else 1 }
+        used[column].push(number)
+        expected[column] = :number(number)
+      }
+
+      if value is :text(_) {
+        while not has_text {
+          text_count += 1
+          has_text =
+            not has_unique(before.values() + after.values(), columns, :text("~{text_count}"))
+        }
+
+        expected[column] = :text("~{text_count}")
+      }
+    }
+
+    expect row == expected
+  }
+}
+
 fn Trial.check_save(edit self) {
   before = by_tag(contents(@people))
   plan = save(edit @buffer, edit @people)
@@ -344,7 +407,11 @@ fn Trial.check_save(edit self) {
   if expected.is_empty() {
     expect plan is :writes(_) and after == @model.laid_over(before)
     expect (plan == :writes([])) == (after == before)
-    if plan is :writes(writes) { check_combined(writes, before, after, @columns) }
+    if plan is :writes(writes) {
+      check_combined(writes, before, after, @columns)
+      check_temporaries(writes, before, after, @columns)
+    }
+
     @model = Model { loaded: after }
     @order = none
   } else {
@@ -419,5 +486,32 @@ test "they agree whichever columns are unique, and on text that looks temporary"
 
     var trial = Trial.start(rng, columns, values)
     for step in 0..75 { trial.take_step(step) }
+  }
+}
+
+// Deals each column's values out again, so that most saves have several cycles.
+fn Trial.shuffle_cells(edit self) {
+  for column in 0..@columns.size - 1 {
+    var dealt = copy @values
+    @rng.shuffle(edit dealt)
+    for position in 0..@buffer.rows.size { @set(position, column, dealt[position]) }
+  }
+}
+
+test "they agree on the temporary values for shuffled numbers and text, up to 64 bits" (seed: u32) {
+  set_time_limit(120s)
+  top = Int.max_value()
+  pools: List<List<Value>> = [
+    List.filled_by(8, n => Value.number(n - 4)),
+    [Int.min_value(), 0, 1, 3, top - 2, top - 1, top].map(number => Value.number(number)),
+    [:number(1), :number(2), :number(3), :text("900"), :text("a"), :text("~1"), :text("~3")],
+  ]
+
+  for session, values in pools {
+    var trial = Trial.start(random.new(Int(seed) * 10 + session), people_columns, values)
+    for _ in 0..10 {
+      trial.shuffle_cells()
+      trial.check_save()
+    }
   }
 }

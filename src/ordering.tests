@@ -2,7 +2,7 @@
 import ./fixtures {
   ann, bo, contents, cy, email_column, id_column, people_columns, person, table_of, update,
 }
-import ./model { by_tag, check_combined }
+import ./model { by_tag, check_combined, check_temporaries, rows_updated }
 import ./tables { snapshot_of }
 
 // Orders the changes, and checks that the table takes the writes.
@@ -146,6 +146,22 @@ test "every rearrangement of two unique columns in four rows goes through" {
       // A row that stays put gets an empty update here, but a save has no change for it.
       writes = done.writes.filter(write => write is not :update(_, []))
       check_combined(writes, by_tag(done.before), by_tag(done.after), people_columns)
+      check_temporaries(writes, by_tag(done.before), by_tag(done.after), people_columns)
+    }
+  }
+}
+
+fn as_text(row: [Value]) -> List<Value> { [:text("{row[0]}"), :text("{row[1]}"), row[2]] }
+
+test "numbers take the same writes as text does, to the same rows in the same order" {
+  set_time_limit(120s)
+  for ids in arrangements(3, 5) {
+    for emails in arrangements(3, 5) {
+      done = rearrange(ids, emails)
+      before = done.before.map(as_text)
+      changes = List.filled_by(3, n => Change.update(before[n], as_text(done.after[n])))
+      expect rows_updated(done.writes, by_tag(done.before)).map(row => row[2])
+        == rows_updated(writes_for(before, changes), by_tag(before)).map(row => row[2])
     }
   }
 }

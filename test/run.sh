@@ -56,8 +56,23 @@ awk 'BEGIN {
 }' > large
 expect_exit 1 "$PROGRAM" large
 expect_text out 'new: saved with 100,001 writes'
+expect_text out 'update id=99999 set id=100001'
 expect_text out '100,000 final rows differ'
 expect_text out 'new: id=1 name="name100000"'
+
+# 100,000 rows swap keys in pairs, under the largest key that there can be. If each pair searched
+# from 1 for its temporary key, this would take minutes.
+awk 'BEGIN {
+  rows = 100000
+  print "columns id name"
+  for (n = 1; n <= rows; n++) print "row", n, "name" n
+  print "row 9223372036854775807 last"
+  for (n = 1; n <= rows; n++) print "set #" n, "id=" (n % 2 ? n + 1 : n - 1)
+  print "save"
+}' > pairs
+expect_exit 1 timeout 90 "$PROGRAM" pairs
+expect_text out 'new: saved with 150,000 writes'
+expect_text out 'update id=99999 set id=150000'
 
 # Types in a row many times, and then repeats some steps as often. No step's time may grow with the
 # edits before it. If one's does, this takes minutes and not seconds.
