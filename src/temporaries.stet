@@ -81,7 +81,11 @@ pub fn Temporaries.parked(
   claim is_parked(old self, self, old row, leaving, last_turn, result)
 
   var text: Value = :null  // All the text that a row leaves shares one.
-  for slot in leaving {
+  for at, slot in leaving {
+    invariant is_parked(old self, self, old row, leaving[..at], last_turn, row)
+    invariant text is :null
+      or (text is :text(_) and @texts.has(text) and not (old @texts).has(text))
+
     if slot.value is :number(_) {
       row[slot.column] = :number(@next_number(slot.column, last_turn))
     } else {
@@ -95,6 +99,12 @@ pub fn Temporaries.parked(
 
 // If no 64-bit number is left above the last, the save still has to go through, and without text.
 fn Temporaries.next_number(edit self, column: Size, last_turn: Size) -> Int {
+  claim (old self).is_free(column, result, last_turn)
+  claim every slot: Slot {
+    is_chosen = slot == Slot { column, value: :number(result) }
+    @taken_from(slot) == if is_chosen { 0 } else { (old self).taken_from(slot) }
+  }
+
   number = @free_number_after(@last_numbers[column], column, last_turn)
     else @free_number_after(0, column, last_turn)
     else panic("no column holds every positive number")
@@ -107,11 +117,14 @@ fn Temporaries.free_number_after(self, last: Int, column: Size, last_turn: Size)
   var number = last
   while number < Int.max_value() {
     number += 1
-    taken_from = @numbers.get(Slot { column, value: :number(number) }) else after_every_turn
-    if taken_from >= last_turn { return number }
+    if @is_free(column, number, last_turn) { return number }
   }
 
   none
+}
+
+fn Temporaries.is_free(self, column: Size, number: Int, last_turn: Size) -> Bool {
+  (@numbers.get(Slot { column, value: :number(number) }) else after_every_turn) >= last_turn
 }
 
 fn Temporaries.next_text(edit self) -> Value {
