@@ -117,6 +117,8 @@ those of the rules in NOTES.md.
   the deleted ones. Every other cell is as it was, so no temporary value is left. A row that's added
   and then deleted is never inserted, and a save that changes nothing has no writes. Planning a save
   never loops forever.
+- **Numbers (11).** A save writes text only in a column that has text in the table, or in the rows
+  that it leaves. So a column of numbers and nulls never gets any, even for a moment.
 - **Saving (6).** A save with conflicts doesn't write to the table, and keeps every edit. It reads
   the edited and deleted rows again, moves none, and leaves the other rows as they were. Any other
   save sends the table one transaction, of just the writes that it returns, and leaves no edits.
@@ -146,4 +148,8 @@ of the wrong width.
   (src/comparing.tests).
 - That edits are combined. A changed row gets one write, or two if it's in a cycle, and they name
   only the cells that change (src/model.tests). A single cycle needs just one extra write.
+- Which temporary numbers and text are chosen. Random saves, and every rearrangement of two unique
+  columns in four rows, are compared with a plain model (src/model.tests).
+- That numbers take no more writes than text (12), and in the same order. The order is settled
+  before any temporary value is chosen (src/ordering.tests).
 - Reading sessions, printing reports, exit codes and the time that a long session takes.

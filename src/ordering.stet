@@ -4,8 +4,8 @@ part proofs/ordering, proofs/scheduler, proofs/writer
 
 import ./outcomes { can_be_made, changed, inserted, outcome, place_changed, row_after }
 import ./replaying {
-  Contents, cell_of, contents_of, delete_goes_through, front_is_legal, holds, inserts_go_through,
-  is_legal, key_finds_row, replay, replay_joins,
+  Contents, cell_of, contents_of, delete_goes_through, front_is_legal, has_text_in, holds,
+  inserts_go_through, is_legal, keeps_text_in_place, key_finds_row, replay, replay_joins,
 }
 import ./rows { Change }
 import ./tables { Assignment, Columns, Slot, Snapshot, Value, Write, assigned, key_column }
@@ -33,6 +33,7 @@ pub fn order_writes(columns: Columns, snapshot: Snapshot, changes: [Change]) -> 
 
   // The table takes every write, and ends up with just these changes made.
   claim if is_possible { replay(columns, start, result) == outcome(start, changes) }
+  claim if is_possible { keeps_text_in_place(result, start, outcome(start, changes)) }
   claim if changes.is_empty() { result.is_empty() }
 
   var deletes = List<Write>()
@@ -53,6 +54,7 @@ pub fn order_writes(columns: Columns, snapshot: Snapshot, changes: [Change]) -> 
     invariant is_covered(columns, start, temporaries, 0)
     invariant if is_possible { scheduler.is_gathering(start) }
     invariant if is_possible { replay(columns, start, deletes) == scheduler.job.start }
+    invariant every write in deletes { write is :delete(_) }
     invariant inserts.size == inserted(changes[..at]).size
     invariant every i, write in inserts {
       write is :insert(values) and inserted(changes[..at])[i] == values
@@ -101,6 +103,7 @@ pub fn order_writes(columns: Columns, snapshot: Snapshot, changes: [Change]) -> 
     inserts_go_through(columns, job.goal, inserted(changes), inserts)
     replay_joins(columns, start, deletes, writer.writes)
     replay_joins(columns, start, deletes + writer.writes, inserts)
+    text_stays_in_place(start, job, inserted(changes), deletes, writer.writes, inserts)
   }
 
   deletes + writer.writes + inserts
@@ -227,6 +230,7 @@ type Writer {
 fn Writer.write_all(edit self) {
   spec is_ready = (old self).is_sound() and (old @writes).is_empty()
   claim if is_ready { replay(@columns, @job.start, @writes) == @job.goal }
+  claim if is_ready { keeps_text_in_place(@writes, @job.start, @job.goal) }
   claim @writes.size == old @writes.size + @order.size
 
   for at, update in @updates {

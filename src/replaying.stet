@@ -66,6 +66,27 @@ pub spec fn replay(columns: Columns, start: Contents, writes: [Write]) -> Conten
   if is_legal(columns, rows) { rows } else { none }
 }
 
+// Text is only written in a column that has text before the writes, or is to have it after them.
+pub spec fn keeps_text_in_place(writes: [Write], before: Contents, after: Contents) -> Bool {
+  every write in writes {
+    every column: Int {
+      if writes_text_in(write, column) { has_text_in(before, column) or has_text_in(after, column) }
+    }
+  }
+}
+
+pub spec fn writes_text_in(write: Write, column: Int) -> Bool {
+  match write {
+    :insert(values) => cell_of(values, column) is :text(_)
+    :update(_, cells) => any cell in cells { cell.column == column and cell.value is :text(_) }
+    :delete(_) => false
+  }
+}
+
+pub spec fn has_text_in(rows: Contents, column: Int) -> Bool {
+  any row in rows { cell_of(row, column) is :text(_) }
+}
+
 pub proof fn key_finds_row(columns: Columns, rows: Contents, place: Int) {
   require is_legal(columns, rows), 0 <= place < rows.size, rows[place] is not none
   claim place_of(rows, cell_of(rows[place], key_column)) == place

@@ -8,7 +8,8 @@ import ./outcomes {
   can_be_made, changed, changed_at, inserted, outcome, place_changed, row_after, row_before,
 }
 import ./replaying {
-  Contents, cell_of, contents_of, holder_count, holds, is_legal, key_finds_row, replay, two_holders,
+  Contents, cell_of, contents_of, holder_count, holds, is_legal, keeps_text_in_place, key_finds_row,
+  replay, two_holders,
 }
 import ./rows {
   Change, Interference, Row, has_conflict_in, interference_with, is_current, is_overtaken,
@@ -77,6 +78,9 @@ fn plan_save(buffer: Buffer, snapshot: Snapshot) -> Plan {
   claim if is_intact and result is :writes(writes) {
     replay(buffer.columns, start, writes) == wanted and writes.is_empty() == (wanted == start)
   }
+
+  // No text is written in a column that has none, either in the table or in the wanted rows.
+  claim if is_intact and result is :writes(writes) { keeps_text_in_place(writes, start, wanted) }
 
   // Every conflict is reported, and nothing else is.
   claim if is_intact and result is :conflicts(found) {

@@ -51,7 +51,7 @@ pub fn Temporaries.reserve(edit self, slots: [Slot], from_turn: Int) {
 }
 
 // Each value that the row is leaving has given way to one that was free until its last turn, and is
-// now taken.
+// now taken. A number has given way to a number.
 pub spec fn is_parked(
   before: Temporaries,
   after: Temporaries,
@@ -63,7 +63,11 @@ pub spec fn is_parked(
   after.has_all_of(before) and parked.size == row.size and every column, value in parked {
     slot = Slot { column, value }
     if leaving.any(left => left.column == column) {
-      value is not :null and after.taken_from(slot) <= 0 and before.taken_from(slot) >= last_turn
+      value is not :null
+        and (value is :number(_)
+          or leaving.any(left => left.column == column and left.value is not :number(_)))
+        and after.taken_from(slot) <= 0
+        and before.taken_from(slot) >= last_turn
     } else {
       value == row[column]
     }

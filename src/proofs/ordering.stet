@@ -124,3 +124,20 @@ proof fn scheduled_is_sound(gathered: Scheduler, writer: Writer, start: Contents
   require is_covered(writer.columns, start, writer.temporaries, 0)
   claim writer.is_sound()
 }
+
+proof fn text_stays_in_place(
+  start: Contents,
+  job: Job,
+  added: Contents,
+  deletes: [Write],
+  updates: [Write],
+  inserts: [Write],
+) {
+  require job.start.size == start.size,
+    every place, row in job.start { row is none or row == start[place] }
+  require every write in deletes { write is :delete(_) }
+  require keeps_text_in_place(updates, job.start, job.goal)
+  require inserts.size == added.size,
+    every i, write in inserts { write is :insert(values) and added[i] == values }
+  claim keeps_text_in_place(deletes + updates + inserts, start, job.goal + added)
+}

@@ -16,6 +16,8 @@ spec fn Writer.is_sound(self) -> Bool {
     and keeps_turns(@updates, @order, @writes.size)
     and makes_way_in_time(@columns, @updates, @order, @writes.size)
     and is_covered(@columns, rows, @temporaries, @writes.size)
+    and keeps_text_in_place(@writes, @job.start, @job.goal)
+    and leaves_stored_text(@updates, @job.start)
 }
 
 // Each update has a row of its own, and every other row is already as it's wanted.
@@ -53,6 +55,13 @@ spec fn makes_way_in_time(columns: Columns, updates: [Update], order: [Size], tu
         }
       }
     }
+  }
+}
+
+// If a row is leaving anything but a number, that column had text in it from the start.
+spec fn leaves_stored_text(updates: [Update], start: Contents) -> Bool {
+  every update in updates {
+    every slot in update.leaving { slot.value is :number(_) or has_text_in(start, slot.column) }
   }
 }
 
@@ -98,6 +107,11 @@ spec fn Writer.is_free_for(self, index: Size, values: [Value]) -> Bool {
       }
     })
     and is_row_covered(@columns, values, @temporaries, @writes.size + 1)
+    and every column, value in values {
+      if value is :text(_) and update.current.get(column) != value {
+        has_text_in(@job.start, column) or has_text_in(@job.goal, column)
+      }
+    }
 }
 
 spec fn is_free_in(columns: Columns, rows: Contents, place: Int, values: [Value]) -> Bool {
@@ -127,6 +141,9 @@ spec fn is_written(before: Writer, after: Writer, index: Size, values: [Value]) 
     and after.writes == before.writes + [write]
     and write is :update(key, assignments)
     and key == cell_of(was.current, key_column)
+    and (every cell in assignments {
+      values.get(cell.column) == cell.value and was.current.get(cell.column) != cell.value
+    })
     and if values.size == was.current.size { assigned(was.current, assignments) == values }
 }
 
