@@ -54,7 +54,6 @@ pub fn order_writes(columns: Columns, snapshot: Snapshot, changes: [Change]) -> 
     invariant is_covered(columns, start, temporaries, 0)
     invariant if is_possible { scheduler.is_gathering(start) }
     invariant if is_possible { replay(columns, start, deletes) == scheduler.job.start }
-    invariant every write in deletes { write is :delete(_) }
     invariant inserts.size == inserted(changes[..at]).size
     invariant every i, write in inserts {
       write is :insert(values) and inserted(changes[..at])[i] == values
@@ -144,7 +143,6 @@ fn Scheduler.order_all(edit self) {
   claim if @updates.is_empty() { @order == old @order }
 
   for index in 0..@updates.size {
-    invariant are_same_updates(old @updates, @updates)
     invariant every earlier in 0..index { @updates[earlier].is_started }
     invariant if is_ready { @is_sound() and @has_finished_all_but([]) }
 
@@ -164,7 +162,6 @@ fn Scheduler.order_after_blockers(edit self, first: Size) {
   var waiting: List<Size> = [first]
   while waiting.last() is some(index) {
     invariant if is_ready { @is_sound() and @has_finished_all_but(waiting) }
-    invariant are_same_updates(old @updates, @updates)
     invariant every i, update in @updates {
       update.is_started or not ((i == first and not waiting.has(i)) or (old @updates)[i].is_started)
     }

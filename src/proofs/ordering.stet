@@ -112,8 +112,6 @@ proof fn keeps_gathering(before: Scheduler, after: Scheduler, start: Contents, c
     is_taken_in(before, after, start, change)
   require before.job.is_open_to(start, change)
   claim after.is_gathering(start)
-
-  prove lists_what_is_left(after.columns, after.updates, after.holders)
 }
 
 proof fn scheduled_is_sound(gathered: Scheduler, writer: Writer, start: Contents) {

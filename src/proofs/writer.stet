@@ -158,10 +158,7 @@ proof fn write_stays_sound(before: Writer, after: Writer, index: Size, values: [
   place = job.places[index]
   rows = before.rows().with_item_at(place, some(values))
   key_finds_row(columns, before.rows(), place)
-  prove is_legal(columns, rows)
   prove after.writes[..after.writes.size - 1] == before.writes
-  prove replay(columns, job.start, after.writes) == rows
-  prove tracks(after.updates, job.places, rows, job.goal)
   prove keeps_turns(after.updates, after.order, after.writes.size)
   prove makes_way_in_time(columns, after.updates, after.order, after.writes.size)
   prove is_covered(columns, rows, after.temporaries, after.writes.size)
