@@ -101,11 +101,12 @@ those of the rules in NOTES.md.
   row twice.
 - **Conflicts (3, 5).** A save reports each edited cell that someone else has changed, each edited
   row that they've deleted, and each duplicate or null key that it would leave. It reports nothing
-  else, and if there are none of those, it has no conflict. Every cell of a deleted row counts as
-  edited, and a cell that's typed back to its first value doesn't (see NOTES.md).
-- **Marks.** A row is marked with just the conflicts that its last reading gives, and with the
-  values last read. While that reading is current, it has a mark exactly if a save would report that
-  someone else changed or deleted it.
+  else, and if there are none of those, it has no conflict. Deleting a row counts as editing all its
+  cells, but a row that we've both deleted is no conflict. A cell that's typed back to its first
+  value isn't edited, unless a refresh or a save has already found a conflict there.
+- **Marks.** A row is marked with just its known conflicts, and with the values last read. If nobody
+  has changed the row since the grid read it, it has a mark exactly if a save would report that
+  someone else changed or deleted it. That `show` prints those marks is only tested.
 - **Settling (8, 9, 10).** `keep` and `take` do what the table above says to the known conflicts
   that they name. Every other row is untouched, and so is every other cell, except that choosing for
   a deleted row covers the whole row. They're refused only for a missing row or if there's nothing
@@ -117,11 +118,12 @@ those of the rules in NOTES.md.
   the deleted ones. Every other cell is as it was, so no temporary value is left. A row that's added
   and then deleted is never inserted, and a save that changes nothing has no writes. Planning a save
   never loops forever.
-- **Numbers (11).** A save writes text only in a column that has text in the table, or in the rows
-  that it leaves. So a column of numbers and nulls never gets any, even for a moment.
+- **Numbers (11).** If a column has only numbers and nulls, in the table and in my edits, a save
+  never writes text in it, even for a moment.
 - **Saving (6).** A save with conflicts doesn't write to the table, and keeps every edit. It reads
   the edited and deleted rows again, moves none, and leaves the other rows as they were. Any other
-  save sends the table one transaction, of just the writes that it returns, and leaves no edits.
+  save sends the table just its planned writes, as one transaction, and leaves no edits. That a
+  transaction happens whole or not at all is up to the Go table, and is only tested.
 - **Comparing (7).** Given the rows of the two final tables, every row that differs is found, and no
   other.
 
@@ -141,8 +143,8 @@ of the wrong width.
 - The old buffer. Random sessions, with someone else writing, are compared with a plain model after
   every step (src/old_model.tests).
 - Whole sessions of the new buffer on the real table, including that a refresh reads that table, the
-  grid's order and states, the order of a row's marks, how many times each conflict is listed, and
-  that nothing panics. They're compared with a plain model too, with up to five unique columns
+  grid's order, the values, states and marks that it shows, how many times each conflict is listed,
+  and that nothing panics. They're compared with a plain model too, with up to five unique columns
   (src/model.tests).
 - Passing each line of a session to both sides, and reading their final tables
   (src/comparing.tests).
