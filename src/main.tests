@@ -73,3 +73,14 @@ test "settling a conflict that the grid hasn't read, or a missing row, is a mist
   expect complaint_about("{start}save\ntake #2\n")
     == "pending-edits: bad: line 6: the grid has no such row"
 }
+
+test "a number's leading zeros aren't dropped" {
+  expect complaint_about("columns id zip\nrow 1 \"01234\"\nset #1 zip=02134\nsave\n")
+    == `pending-edits: bad: line 3: 02134 isn't how a number is written, so write 2134, or "02134" for text`
+}
+
+test "a row's number has no sign or leading zero" {
+  row = each("#+1", "#01", "#x")
+  expect complaint_about("columns id zip\nrow 1 \"01234\"\nset {row} zip=5\nsave\n")
+    == "pending-edits: bad: line 3: expected a row of the grid, such as #1"
+}
