@@ -162,6 +162,9 @@ fn LineReader.position(edit self) -> Position {
 }
 
 fn parse_position(word: Str) -> Position? {
+  // A row is named only by the label that `show` gives it.
+  claim if result is some(position) { word == "#{position + 1}" }
+
   number = try (try word.strip_prefix("#")).to_int()
   if number < 1 { none } else { Position.of(number - 1) }
 }
@@ -209,6 +212,24 @@ fn LineReader.value(edit self) -> Value {
   if @scanner.skip_to_token() == '"' { return :text(@quoted()) }
   word = @word()
   if word.is_empty() { fail @mistake("expected a value") }
+  @bare_value(word)
+}
+
+fn LineReader.bare_value(self, word: Str) -> Value {
+  // What's accepted is just what was typed.
+  claim if succeeds {
+    match result {
+      :null => word == "null"
+      :number(number) => word == "{number}"
+      :text(text) => word == text
+    }
+  }
+
+  // Every number that a report can print is accepted.
+  claim every number: Int {
+    if word == "{number}" { succeeds and result == :number(number) }
+  }
+
   if word == "null" { return :null }
 
   digits = word.trim_prefix("-")
