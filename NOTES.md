@@ -16,6 +16,7 @@
 10. Once I've settled every conflict, my save goes through, if nobody has written since the grid last read my edited rows, and no key is null or unique value duplicated.
 11. If a column has only numbers and nulls, in the table and in my edits, my save never writes text in it.
 12. Temporary numbers cost no writes: no save takes more than it would with text for every temporary value.
+13. Any number that a session accepts is printed just as I typed it.
 
 ## Other rules
 - It's a conflict even if someone else changed an edited cell to the very value that I typed. Two people who each take a stock of 10 down to 9 would otherwise lose a sale.

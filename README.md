@@ -70,7 +70,15 @@ with LF or CR LF, and any other CR is a mistake.
 | `other delete id=3` | or deletes it. |
 
 A value is `null`, a 64-bit whole number, or text, as a bare word or a JSON string. Any column takes
-any of them.
+any of them. These rules apply wherever a value is given, including `row` lines and the keys of
+`other` steps. Any text can be given in double quotes.
+
+- **A bare word of digits,** with or without a minus, has to be written just as a report would print
+  that number. `0` and `-7` are numbers, while `02134`, `00`, `-007` and `-0` are mistakes. `0.5`,
+  `0123abc` and `+1555` are text.
+
+A row is named just as `show` labels it, so `#+1` and `#01` are mistakes. A session with a mistake
+prints no report, only a message that gives the line.
 
 ## Settling conflicts
 

@@ -166,7 +166,7 @@ fn parse_position(word: Str) -> Position? {
   claim if result is some(position) { word == "#{position + 1}" }
 
   number = try (try word.strip_prefix("#")).to_int()
-  if number < 1 { none } else { Position.of(number - 1) }
+  if number < 1 or word != "#{number}" { none } else { Position.of(number - 1) }
 }
 
 fn LineReader.key(edit self, columns: [Column]) -> Value {
@@ -234,7 +234,12 @@ fn LineReader.bare_value(self, word: Str) -> Value {
 
   digits = word.trim_prefix("-")
   if digits.is_empty() or not digits.bytes.all(byte => byte.is_digit()) { return :text(word) }
-  :number(word.to_int() else fail @mistake("{word} doesn't fit in 64 bits, so quote it as text"))
+  number = word.to_int() else fail @mistake("{word} doesn't fit in 64 bits, so quote it as text")
+  if word != "{number}" {
+    fail @mistake("{word} isn't how a number is written, so write {number}, or \"{word}\" for text")
+  }
+
+  :number(number)
 }
 
 fn LineReader.quoted(edit self) -> Text {

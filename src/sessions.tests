@@ -61,6 +61,7 @@ test mistake_in {
   "unique"                      => "2: expected a column's name"
   "row 1"                       => "2: expected 2 values, but found 1"
   "row 9223372036854775808 Ann" => "2: 9223372036854775808 doesn't fit in 64 bits, so quote it as text"
+  "row 09223372036854775808 Bo" => "2: 09223372036854775808 doesn't fit in 64 bits, so quote it as text"
   "row -9223372036854775808 -"  => "none"
   `row 1 "Ann\"`                => "2: quoted text has to be a JSON string"
   `row 1 "\ud83d"`              => "2: quoted text has half of a surrogate pair"
@@ -85,6 +86,25 @@ test mistake_in {
   "other save"                  => "2: expected insert, update or delete"
   "other delete name=Ann"       => "2: expected the key, which is id"
   "other update id=1 set"       => "2: expected set COLUMN=VALUE"
+}
+
+test "a number has only one spelling" {
+  (word, number) = each(("02134", 2134), ("00", 0), ("-007", -7), ("-0", 0))
+  expect mistake_in("row 1 {word}")
+    == "2: {word} isn't how a number is written, so write {number}, or \"{word}\" for text"
+}
+
+test "a word that only looks like a number is text" {
+  word = each("0.5", "0123abc", "+1555", "-", "-0.0")
+  expect parse("columns id\nrow {word}").rows[0].values == [:text(word)]
+}
+
+test "in every step that names a row, a loose number is the same mistake as no number" {
+  line = each("set ? name=Ann", "delete ?", "revert ?", "keep ?", "take ? name")
+  expect mistake_in(line.replace("?", "#10")) == "none"
+  expect mistake_in(line.replace("?", "#x")) != "none"
+  expect mistake_in(line.replace("?", each("#+1", "#01", "#+01", "#010", "#-1")))
+    == mistake_in(line.replace("?", "#x"))
 }
 
 test "a column named all can be settled" {
