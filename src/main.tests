@@ -36,6 +36,8 @@ test "each example prints the report that's beside it" {
     ("swap-text", exit_different),
     ("swap-unseen", exit_different),
     ("swap-negative", exit_different),
+    ("unsaved", exit_same),
+    ("unsaved-marks", exit_different),
   )
   Env.arguments = ["{name}.session"]
   expect main() == exit_code and Stdout.out == expected_report(name)
