@@ -1,4 +1,8 @@
-import ./sessions
+import random
+import ./fixtures { people_columns }
+import ./grids { Choice, Settlement }
+import ./old_model { any_command, starting_rows }
+import ./sessions { Command, Session, StartingRow, Step }
 
 fn report_on(steps: [Str]) -> List<Text> {
   session = sessions.parse("columns id name\nrow 1 Ann\nrow 2 Bo\n" + steps.join("\n"))
@@ -71,6 +75,49 @@ test "grids and tables that have drifted apart are shown" {
     `  old: id=1 name="Ann"`,
     `  new: no row has id=1`,
   ]
+}
+
+// Returns none if the session has a mistake.
+fn report_on_commands(commands: [Command]) -> List<Text>? {
+  rows = starting_rows.map(values => StartingRow { line: 0, values })
+  steps = List.filled_by(commands.size, at => Step { line: at + 1, command: commands[at] })
+  session = Session { columns: people_columns, rows, steps }
+  comparison = comparing.compare(session) catch _ { return none }
+  render(people_columns, comparison).lines().map(line => copy line)
+}
+
+// What a report should say of one side, going by the lines that `show` printed for its grid.
+fn unsaved_lines(side: Str, grid: [Text]) -> List<Text> {
+  match grid.count(line => ["(edited", "(added", "(deleted"].any(mark => line.contains(mark))) {
+    0 => []
+    1 => ["left unsaved on the {side} side: 1 row"]
+    count => ["left unsaved on the {side} side: {count} rows"]
+  }
+}
+
+test "wherever a session ends, the rows left unsaved are those that show marks" (seed: u32) {
+  set_time_limit(120s)
+  var rng = random.new(seed), commands = List<Command>()
+  for _ in 0..25 {
+    command: Command = if rng.below(5) == 0 {
+      :settle(Settlement { choice: Choice.all[rng.below(2)], position: none })
+    } else {
+      any_command(edit rng)
+    }
+
+    report = report_on_commands(commands + [command]) else continue
+    commands.push(command)
+
+    shown = report_on_commands(commands + [:show]) else panic("show is never a mistake")
+    old_grid = shown.find_last_where(line => line.starts_with("  old:  id")) else panic("no grid")
+    new_grid = shown.find_last_where(line => line.starts_with("  new:  id")) else panic("no grid")
+    final_rows = shown.find_where(line => line.contains("final row")) else panic("no final rows")
+    expect report
+      == shown[..old_grid - 1]
+        + unsaved_lines("old", shown[old_grid..new_grid])
+        + unsaved_lines("new", shown[new_grid..final_rows])
+        + shown[final_rows..]
+  }
 }
 
 expect quote("é\x1b\u{9b}\u{202e}") == `"é\u001b\u009b\u202e"`
