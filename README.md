@@ -35,14 +35,21 @@ Give it any number of session files, or one session on standard input.
         update id=1 set id=3
         update id=2 set id=1
         update id=3 set id=2
+    left unsaved on the old side: 2 rows
     2 final rows differ
       old: id=1 name="Ann"
       new: id=1 name="Bo"
       old: id=2 name="Bo"
       new: id=2 name="Ann"
 
-There are more in examples/. Like diff, it exits with 0 if the final rows are the same, with 1 if
-any differ, and with 2 if a session can't be read or has a mistake, or its report can't be printed.
+There are more in examples/.
+
+Just before the final rows, each side says how many rows it has left unsaved. Those are the rows
+that a last `show` would mark as edited, added or deleted, whether their save was refused or never
+tried. A side with none has no line.
+
+The exit code goes by the final rows alone. Like diff's, it's 0 if they're the same and 1 if any
+differ. It's 2 if a session can't be read or has a mistake, or its report can't be printed.
 
 ## Sessions
 

@@ -56,6 +56,17 @@ func (b *Buffer) Rows() []GridRow {
 	return rows
 }
 
+// UnsavedCount returns how many rows are edited, added or deleted.
+func (b *Buffer) UnsavedCount() int {
+	count := 0
+	for _, row := range b.rows {
+		if row.State != Unchanged {
+			count++
+		}
+	}
+	return count
+}
+
 // KeyAt returns the key that the grid shows at a position. Positions count from 0.
 func (b *Buffer) KeyAt(position int) (Value, error) {
 	row, err := b.row(position)

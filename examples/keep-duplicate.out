@@ -14,4 +14,5 @@ line 11: save
     update id=1 set name="Anna"  <- no row has id=1
     delete id=1
   new: saved with 0 writes
+left unsaved on the old side: 1 row
 final rows are the same

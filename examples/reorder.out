@@ -11,6 +11,7 @@ line 12: save
     update id=103 set position=10
     update id=102 set position=30
     update id=101 set name="Sea salt" position=20
+left unsaved on the old side: 4 rows
 4 final rows differ
   old: id=101 name="Salt" position=10
   new: id=101 name="Sea salt" position=20

@@ -17,6 +17,7 @@ line 12: save
     update id=1 set stock=7  <- no row has id=1
   new: saved with 1 write
     update id=5 set stock=7
+left unsaved on the old side: 1 row
 1 final row differs
   old: id=5 name="Chai" stock=8
   new: id=5 name="Chai" stock=7

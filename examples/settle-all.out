@@ -28,6 +28,7 @@ line 18: save
     delete id=3
   new: saved with 1 write
     update id=7 set price=320
+left unsaved on the old side: 3 rows
 1 final row differs
   old: id=7 stock=8 price=310
   new: id=7 stock=8 price=320

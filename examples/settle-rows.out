@@ -33,6 +33,7 @@ line 21: save
   new: saved with 2 writes
     delete id=3
     insert id=1 name="Tea" stock=9
+left unsaved on the old side: 4 rows
 2 final rows differ
   old: no row has id=1
   new: id=1 name="Tea" stock=9

@@ -10,4 +10,5 @@ line 12: save
     update id=1 set id=3 email="~1" position=21
     update id=2 set id=1 email="ann@example.com" position=10
     update id=3 set id=2 email="bo@example.com" position=20
+left unsaved on the old side: 2 rows
 final rows are the same

@@ -15,6 +15,7 @@ line 8: show
     #1  1   "Bo"
     #2  2   "Ann"
     #3  7   "Cy"
+left unsaved on the old side: 2 rows
 2 final rows differ
   old: id=1 name="Ann"
   new: id=1 name="Bo"

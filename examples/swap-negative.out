@@ -6,6 +6,7 @@ line 9: save
     update name="Ann" set level=-2
     update name="Bo" set level=-5
     update name="Ann" set level=-3
+left unsaved on the old side: 2 rows
 2 final rows differ
   old: name="Ann" level=-5
   new: name="Ann" level=-3

@@ -25,6 +25,7 @@ line 13: save
     update id=1 set id=5
     update id=2 set id=1
     update id=5 set id=2
+left unsaved on the old side: 4 rows
 2 final rows differ
   old: id=3 name="Cy"
   new: id=3 name="Di"

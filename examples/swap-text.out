@@ -11,6 +11,7 @@ line 11: save
     update id=3 set code="~1"
     update id=4 set code="C"
     update id=3 set code="D"
+left unsaved on the old side: 4 rows
 4 final rows differ
   old: id=1 code="A"
   new: id=1 code="B"

@@ -37,6 +37,12 @@ pub fn Buffer.open(take columns: Columns, snapshot: Snapshot) -> Buffer {
 
 pub fn Buffer.shown(self) -> List<ShownRow> { @rows.map(row => row.shown()) }
 
+pub fn Buffer.unsaved_count(self) -> Size {
+  claim result == @rows.count(row => row.shown().state is not :unchanged)
+
+  @rows.count(row => row.has_edits())
+}
+
 pub fn Buffer.key_at(self, position: Position) -> Value {
   row = @rows.get(position) else fail Rejection.no_such_row
   row.key()

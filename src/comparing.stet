@@ -27,6 +27,8 @@ pub data Difference { key: Value, old_row: List<Value>?, new_row: List<Value>? }
 
 pub data Comparison {
   events: List<(Int, Event)>,  // Each comes with its line.
+  old_unsaved: Size,  // How many rows each grid marks as edited, added or deleted at the end.
+  new_unsaved: Size,
   differences: List<Difference>,
 }
 
@@ -34,7 +36,9 @@ pub fn compare(session: Session) -> Comparison {
   var run = Run.start(session)
   for step in session.steps { run.take_step(step.line, step.command) }
   differences = differences_between(by_key(run.old_table.rows()), by_key(run.new_table.rows()))
-  Comparison { events: run.events, differences }
+  old_unsaved = run.old_buffer.unsaved_count()
+  new_unsaved = run.new_buffer.unsaved_count()
+  Comparison { events: run.events, old_unsaved, new_unsaved, differences }
 }
 
 type Run {

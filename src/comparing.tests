@@ -29,7 +29,8 @@ test "rows that differ, or that only one table has, are reported in the order of
 }
 
 test "edits that aren't saved reach neither table" {
-  expect compare_steps(["set #1 id=2", "set #2 id=1"]) == Comparison { events: [], differences: [] }
+  expect compare_steps(["set #1 id=2", "set #2 id=1"])
+    == Comparison { events: [], old_unsaved: 2, new_unsaved: 2, differences: [] }
 }
 
 test "a step that only one side can take is skipped on the other" {
@@ -176,6 +177,10 @@ test "a random session's comparison has just what its two sides did" (seed: u32)
   }
 
   rows = starting_rows.map(values => StartingRow { line: 0, values })
-  expect compare(Session { columns: people_columns, rows, steps })
-    == Comparison { events, differences: sides.differences() }
+  expect compare(Session { columns: people_columns, rows, steps }) == Comparison {
+    events,
+    old_unsaved: sides.model.shown().count(row => row.state is not :unchanged),
+    new_unsaved: sides.buffer.shown().count(row => row.state is not :unchanged),
+    differences: sides.differences(),
+  }
 }

@@ -42,6 +42,10 @@ func (o *OldBuffer) Shown() []ShownRow {
 	})
 }
 
+func (o *OldBuffer) UnsavedCount() Int {
+	return o.inner.UnsavedCount()
+}
+
 func (o *OldBuffer) KeyAt(position Int) (Value, error) {
 	key, err := o.inner.KeyAt(position)
 	return fromValue(key), fromError(err)

@@ -23,6 +23,7 @@ pub port Legacy {
 
   OldBuffer.open(source: Table) -> OldBuffer
   OldBuffer.shown(self) readonly -> List<ShownRow>
+  OldBuffer.unsaved_count(self) readonly -> Size
   OldBuffer.key_at(self, position: Position) readonly -> Value fails Rejection
   OldBuffer.perform(edit self, action: Action, source: Table) fails Rejection
 

@@ -10,6 +10,8 @@ import ./tables { Assignment, Column, Value, Write, key_column }
 pub fn render(columns: [Column], comparison: Comparison) -> Text {
   var report = Report { columns }
   for (line, event) in comparison.events { report.add_event(line, event) }
+  report.add_unsaved(:old_side, comparison.old_unsaved)
+  report.add_unsaved(:new_side, comparison.new_unsaved)
   report.add_differences(comparison.differences)
   report.text
 }
@@ -84,6 +86,11 @@ fn Report.add_grid(edit self, side: Side, rows: [ShownRow]) {
   }
 
   for line in unicode.format_table(lines, [:right]).lines() { @add(1, line) }
+}
+
+fn Report.add_unsaved(edit self, side: Side, count: Size) {
+  if count == 0 { return }
+  @add(0, "left unsaved on the {side_name(side)} side: {count.with_noun("row", "rows")}")
 }
 
 fn Report.add_differences(edit self, differences: [Difference]) {

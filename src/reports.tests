@@ -31,6 +31,8 @@ test "each kind of conflict is put into words" {
     `    id=2: someone else deleted the row`,
     `    a row would have no key: id=null name=null`,
     `    more than one row would have id=1`,
+    `left unsaved on the old side: 4 rows`,
+    `left unsaved on the new side: 4 rows`,
     `final rows are the same`,
   ]
 }
@@ -71,6 +73,7 @@ test "grids and tables that have drifted apart are shown" {
     `    #1  2   "Bo"`,
     `line 8: #1 is id=null in the old grid, but id=2 in the new`,
     `line 9: skipped on the new side: the grid has no such row`,
+    `left unsaved on the old side: 1 row`,
     `1 final row differs`,
     `  old: id=1 name="Ann"`,
     `  new: no row has id=1`,

@@ -57,6 +57,7 @@ awk 'BEGIN {
 expect_exit 1 "$PROGRAM" large
 expect_text out 'new: saved with 100,001 writes'
 expect_text out 'update id=99999 set id=100001'
+expect_text out 'left unsaved on the old side: 100,000 rows'
 expect_text out '100,000 final rows differ'
 expect_text out 'new: id=1 name="name100000"'
 
