@@ -86,3 +86,22 @@ test "a row's number has no sign or leading zero" {
   expect complaint_about("columns id zip\nrow 1 \"01234\"\nset {row} zip=5\nsave\n")
     == "pending-edits: bad: line 3: expected a row of the grid, such as #1"
 }
+
+test "SQL's habits don't turn into text" {
+  (session, complaint) = each(
+    (
+      "columns id stock price\nrow 1 10 300\nother update id=1 set stock=8, price=310\nrefresh\nshow\n",
+      `line 3: 8, ends with a comma, so leave that out, or write "8," for text`,
+    ),
+    (
+      "columns id email\nrow 1 ann@example.com\nset #1 email=NULL\nsave\n",
+      `line 3: NULL has capitals, so write null, or "NULL" for text`,
+    ),
+    (
+      "columns id first last\nrow 1 'Ann Lee'\nshow\n",
+      "line 2: 'Ann begins with a single quote, so put the text in double quotes",
+    ),
+    ("columns id, name\n", "line 1: id, ends with a comma, so leave that out of the column's name"),
+  )
+  expect complaint_about(session) == "pending-edits: bad: {complaint}"
+}
