@@ -169,3 +169,22 @@ test "wherever a bare word is accepted, it's printed as it was typed" {
     expect [word, "\"{word}\""].has(value_text(value))
   }
 }
+
+// The ways that SQL has of writing a value.
+fn sql_literals(value: Value) -> List<Text> {
+  match value {
+    :null => words_of("nNuUlL", 4).filter(word => word.lower_ascii() == "null")
+    :number(number) => ["{number}"]
+    :text(text) => ["'{text.replace("'", "''")}'"]
+  }
+}
+
+test "a value that's written as in SQL is never taken for another" (value: Value) {
+  for line in lines_with_a_value {
+    for literal in sql_literals(value) {
+      for ending in ["", ",", ";"] {
+        if value_given(line, literal + ending) is some(given) { expect given == value }
+      }
+    }
+  }
+}

@@ -131,6 +131,22 @@ test "a comment never changes what a session says" (remark: Text) {
   expect session == parse(sample)
 }
 
+test "a comma or a semicolon after any word never changes what a session says" {
+  // Inside quoted text, either would just be part of it.
+  plain = sample.replace(`"A -- \"B\""`, "Anna")
+  var lines = plain.lines().map(line => copy line)
+  at = each(0..lines.size)
+  var words = lines[at].split(' ').map(word => copy word)
+  words[each(0..words.size)] += each(",", ";", " ,", " ;")
+  lines[at] = words.join(" ")
+  session = parse(lines.join("\n")) catch e {
+    expect e.line == at + 1
+    return
+  }
+
+  expect session == parse(plain)
+}
+
 test "a stray CR neither turns a number into text nor hides steps in a comment" {
   expect mistake_in(each("add id=2\r\r\n", "-- Add one.\radd id=2\rsave\r"))
     == "2: a line has to end with LF or CR LF, and have no other CR"
