@@ -83,9 +83,13 @@ any of them. These rules apply wherever a value is given, including `row` lines 
 - **A bare word of digits,** with or without a minus, has to be written just as a report would print
   that number. `0` and `-7` are numbers, while `02134`, `00`, `-007` and `-0` are mistakes. `0.5`,
   `0123abc` and `+1555` are text.
+- **SQL's habits are mistakes.** A bare value can't end with a comma or a semicolon, begin with a
+  single quote, or be `null` with any of its letters in capitals. `O'Neil`, `1,000` and `Nullable`
+  are text.
 
-A row is named just as `show` labels it, so `#+1` and `#01` are mistakes. A session with a mistake
-prints no report, only a message that gives the line.
+A column's name can't end with a comma or a semicolon either. A row is named just as `show` labels
+it, so `#+1` and `#01` are mistakes. A session with a mistake prints no report, only a message that
+gives the line. If a word breaks a rule on values, the message also says what to write instead.
 
 ## Settling conflicts
 

@@ -134,6 +134,10 @@ fn LineReader.new_columns(edit self) -> List<Column> {
       fail @mistake("expected a column's name")
     }
 
+    if separator_ending(name) is some(separator) {
+      fail @mistake("{name} ends with {separator}, so leave that out of the column's name")
+    }
+
     if columns.any(column => column.name == name) { fail @mistake("{name} is named twice") }
     columns.push(Column { name, is_unique: columns.size == key_column })
   }
@@ -231,6 +235,7 @@ fn LineReader.bare_value(self, word: Str) -> Value {
   }
 
   if word == "null" { return :null }
+  if sql_habit(word) is some(message) { fail @mistake(message) }
 
   digits = word.trim_prefix("-")
   if digits.is_empty() or not digits.bytes.all(byte => byte.is_digit()) { return :text(word) }
@@ -240,6 +245,27 @@ fn LineReader.bare_value(self, word: Str) -> Value {
   }
 
   :number(number)
+}
+
+// Says what to write in place of a bare word that SQL would read as something other than its text.
+fn sql_habit(word: Str) -> Text? {
+  if word.starts_with("'") {
+    "{word} begins with a single quote, so put the text in double quotes"
+  } else if separator_ending(word) is some(separator) {
+    "{word} ends with {separator}, so leave that out, or write {json.quote(word)} for text"
+  } else if word.bytes.equals_no_case_ascii("null") {
+    "{word} has capitals, so write null, or {json.quote(word)} for text"
+  } else {
+    none
+  }
+}
+
+fn separator_ending(word: Str) -> Str? {
+  match word.bytes.last() {
+    some(',') => "a comma"
+    some(';') => "a semicolon"
+    else => none
+  }
 }
 
 fn LineReader.quoted(edit self) -> Text {

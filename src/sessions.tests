@@ -99,6 +99,22 @@ test "a word that only looks like a number is text" {
   expect parse("columns id\nrow {word}").rows[0].values == [:text(word)]
 }
 
+test mistake_in {
+  "row 1 Ann;"     => `2: Ann; ends with a semicolon, so leave that out, or write "Ann;" for text`
+  `row "1", "Ann"` => `2: , ends with a comma, so leave that out, or write "," for text`
+  `row 1 a\b,`     => `2: a\b, ends with a comma, so leave that out, or write "a\\b," for text`
+  "row 'Ann', 1"   => "2: 'Ann', begins with a single quote, so put the text in double quotes"
+  "row 1 nulL"     => `2: nulL has capitals, so write null, or "nulL" for text`
+}
+
+test "a word that only looks like SQL is text" {
+  word = each("O'Neil", "1,000", "Nullable", "a;b", ",a", "dogs'", "NUL")
+  expect parse("columns id\nrow {word}").rows[0].values == [:text(word)]
+}
+
+expect parse("columns id name;") fails Mistake { line: 1, .. }
+expect parse("columns NULL 'a 007 a,b").columns.size == 4
+
 test "in every step that names a row, a loose number is the same mistake as no number" {
   line = each("set ? name=Ann", "delete ?", "revert ?", "keep ?", "take ? name")
   expect mistake_in(line.replace("?", "#10")) == "none"
