@@ -18,6 +18,7 @@
 12. Temporary numbers cost no writes: no save takes more than it would with text for every temporary value.
 13. Any number that a session accepts is printed just as I typed it.
 14. A report says "left unsaved" of a side exactly when a last `show` would mark one of its rows.
+15. Any text can be given in double quotes, and any value that a report prints reads back as that same value.
 
 ## Other rules
 - It's a conflict even if someone else changed an edited cell to the very value that I typed. Two people who each take a stock of 10 down to 9 would otherwise lose a sale.

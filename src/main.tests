@@ -38,6 +38,7 @@ test "each example prints the report that's beside it" {
     ("swap-negative", exit_different),
     ("unsaved", exit_same),
     ("unsaved-marks", exit_different),
+    ("values", exit_same),
   )
   Env.arguments = ["{name}.session"]
   expect main() == exit_code and Stdout.out == expected_report(name)

@@ -170,6 +170,17 @@ test "wherever a bare word is accepted, it's printed as it was typed" {
   }
 }
 
+test "wherever a value is given, what a report prints reads back the same" (value: Value) {
+  for line in lines_with_a_value { expect value_given(line, value_text(value)) == value }
+}
+
+test "a word that's refused when it's bare can be given in double quotes" {
+  line = each(lines_with_a_value)
+  for word in words_of("01-,;'", 3) + sql_literals(:null) {
+    expect value_given(line, "\"{word}\"") == Value.text(word)
+  }
+}
+
 // The ways that SQL has of writing a value.
 fn sql_literals(value: Value) -> List<Text> {
   match value {
