@@ -1,7 +1,7 @@
 # Notes
 
 ## Open questions
-- One more than a column's largest number can't always be its temporary value. My own edits may give that number to another row first, or it may not fit in 64 bits, and the table would then refuse a save that rule 5 says goes through. So in just those cases the save uses another number, as "Other rules" says. Are those the numbers that you want?
+None.
 
 ## Rules that must always hold
 1. A row that I add and then delete is never written.
@@ -44,9 +44,11 @@
 - The grid starts in the order of its keys. A sort, a refresh and a save that goes through each apply the latest sort, with ties in the order of their keys. Nothing else moves a row.
 - Null sorts first, then numbers, and then text by its bytes. The number 1 and the text "1" are different values.
 - Quoted text with half of a surrogate pair, such as `"\ud83d"`, is a mistake.
+- The rules on bare values don't apply to a column's name, except that it can't end with a comma or a semicolon. So `NULL` and `007` can be names.
 - A deleted row takes no action but a revert, a `keep` or a `take`. Reverting an added row deletes it, and any other row goes back to what the grid last read.
 - A revert doesn't remove a row that's known to be deleted. The row looks unchanged until the next refresh or save that goes through, and typing in it is a conflict.
 - When the old buffer refreshes, a row with edits stays as it is, and hides whichever stored row now has the key that it was loaded with.
 - Each side counts `#N` in its own grid. If the two rows there show different keys, the report says so.
 - A step that only one side can carry out is skipped on the other, and reported. One that neither can is a mistake, and that session prints no report.
-- Edits that are still pending when a session ends aren't saved. Final rows are matched by key.
+- Edits that are still pending when a session ends aren't saved. A row that's added and then deleted counts as left unsaved, since `show` marks it, though the new side would write nothing for it.
+- Final rows are matched by key.

@@ -106,10 +106,17 @@ Naming columns passes over the last two kinds. Neither step touches the table, s
 conflicts again. One that settles nothing is a mistake, and the old side skips them all. See
 examples/settle-cells.session.
 
+## Limits
+
+- Decimals are text. So 9.50 sorts after 10.50, and swapping two of them in a unique column uses
+  `"~1"` as the temporary value.
+- Deleting a row and adding an identical one writes both the delete and the insert, since the added
+  row is a different row, with its own hidden id.
+
 ## What's proved
 
-These are proved of the new buffer and the comparison, for calls that don't panic. The numbers are
-those of the rules in NOTES.md.
+These are proved of the new buffer, the comparison and the reading of bare words, for calls that
+don't panic. The numbers are those of the rules in NOTES.md.
 
 - **Editing (2, 4).** Typing, deleting and reverting reach the row that they name, and no other.
   Typing, even in a key, touches no other cell. An added row has the values given, and null in its
@@ -135,8 +142,8 @@ those of the rules in NOTES.md.
 - **Writes (1, 4, 5).** The table takes each of a save's writes in turn, however the rows trade
   their unique values. It ends up with the edited cells' values, with the added rows and without
   the deleted ones. Every other cell is as it was, so no temporary value is left. A row that's added
-  and then deleted is never inserted, and a save that changes nothing has no writes. Planning a save
-  never loops forever.
+  and then deleted is never inserted. A save that adds no row, deletes none and changes no value has
+  no writes. Planning a save never loops forever.
 - **Numbers (11).** If a column has only numbers and nulls, in the table and in my edits, a save
   never writes text in it, even for a moment.
 - **Saving (6).** A save with conflicts doesn't write to the table, and keeps every edit. It reads
@@ -145,6 +152,12 @@ those of the rules in NOTES.md.
   transaction happens whole or not at all is up to the Go table, and is only tested.
 - **Comparing (7).** Given the rows of the two final tables, every row that differs is found, and no
   other.
+- **Bare words (13).** A bare value that's accepted is just the null, number or text that was typed,
+  and a row's number is just its label. For numbers, that's checked on every call. Every 64-bit
+  number is accepted in its plain spelling. Splitting a line into words, and printing the values,
+  are only tested.
+- **Unsaved rows (14).** The new buffer counts just the rows that it shows as edited, added or
+  deleted. The old buffer's count, and the lines in the report, are only tested.
 
 **The proofs stop at the Go code.** They take it that the rows read from the table have different
 ids, a cell for each column, no null key and no duplicate in a unique column. "The table" in the
@@ -173,4 +186,8 @@ of the wrong width.
   columns in four rows, are compared with a plain model (src/model.tests).
 - That numbers take no more writes than text (12), and in the same order. The order is settled
   before any temporary value is chosen (src/ordering.tests).
-- Reading sessions, printing reports, exit codes and the time that a long session takes.
+- That SQL's habits are refused, that any text can be quoted, and that printed values read back
+  (15), in every place that takes a value (src/reports.tests).
+- That a report's "left unsaved" lines agree with a last `show`, wherever a random session ends
+  (src/reports.tests).
+- The rest of reading sessions, printing reports, exit codes and the time that a long session takes.
