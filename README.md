@@ -98,9 +98,9 @@ values, as in `(edited; theirs: stock=8 price=310)` or `(edited; theirs: deleted
 
 | Known conflict | `keep` | `take` |
 |-|-|-|
-| They changed a cell that I edited. | My value is an edit over theirs. | The cell shows theirs. |
-| They changed a row that I deleted. | It stays deleted. | As `revert`. |
-| They deleted a row that I edited. | It becomes a row that I added. | As `delete`. |
+| They changed a cell that I edited. | My value is an edit over theirs. | My edit is dropped, so the cell shows theirs. |
+| They changed a row that I deleted. | It stays deleted, over the values last read. | As `revert`. |
+| They deleted a row that I edited. | It becomes a row that I added, with the values that it shows. | As `delete`. |
 
 Naming columns passes over the last two kinds. Neither step touches the table, so a later change
 conflicts again. One that settles nothing is a mistake, and the old side skips them all. See
@@ -152,11 +152,11 @@ don't panic. The numbers are those of the rules in NOTES.md.
   transaction happens whole or not at all is up to the Go table, and is only tested.
 - **Comparing (7).** Given the rows of the two final tables, every row that differs is found, and no
   other.
-- **Bare words (13).** A bare value that's accepted is just the null, number or text that was typed,
+- **Bare words (12).** A bare value that's accepted is just the null, number or text that was typed,
   and a row's number is just its label. For numbers, that's checked on every call. Every 64-bit
   number is accepted in its plain spelling. Splitting a line into words, and printing the values,
   are only tested.
-- **Unsaved rows (14).** The new buffer counts just the rows that it shows as edited, added or
+- **Unsaved rows (13).** The new buffer counts just the rows that it shows as edited, added or
   deleted. The old buffer's count, and the lines in the report, are only tested.
 
 **The proofs stop at the Go code.** They take it that the rows read from the table have different
@@ -184,10 +184,10 @@ of the wrong width.
   only the cells that change (src/model.tests). A single cycle needs just one extra write.
 - Which temporary numbers and text are chosen. Random saves, and every rearrangement of two unique
   columns in four rows, are compared with a plain model (src/model.tests).
-- That numbers take no more writes than text (12), and in the same order. The order is settled
+- That numbers take no more writes than text (11), and in the same order. The order is settled
   before any temporary value is chosen (src/ordering.tests).
 - That SQL's habits are refused, that any text can be quoted, and that printed values read back
-  (15), in every place that takes a value (src/reports.tests).
+  (14), in every place that takes a value (src/reports.tests).
 - That a report's "left unsaved" lines agree with a last `show`, wherever a random session ends
   (src/reports.tests).
 - The rest of reading sessions, printing reports, exit codes and the time that a long session takes.
