@@ -16,32 +16,17 @@ with Env = FakeEnv.new(),
 
 fn expected_report(name: Str) -> Text { Fs.files["{name}.out"].utf8_lossy() }
 
+// A session or a report that lacks its partner is named too, so that its test fails.
+fn example_names() -> List<Text> {
+  Set.of(examples.map(((file, _)) => copy file.cut_last('.').0)).keys()
+}
+
 test "each example prints the report that's beside it" {
-  (name, exit_code) = each(
-    ("combine", exit_same),
-    ("conflict", exit_different),
-    ("follow", exit_different),
-    ("swap", exit_different),
-    ("settle-cells", exit_different),
-    ("keep-again", exit_same),
-    ("settle-rows", exit_different),
-    ("settle-all", exit_different),
-    ("keep-duplicate", exit_same),
-    ("typed-back", exit_same),
-    ("reread", exit_different),
-    ("swap-ids", exit_different),
-    ("reorder", exit_different),
-    ("swap-pairs", exit_different),
-    ("swap-columns", exit_same),
-    ("swap-text", exit_different),
-    ("swap-unseen", exit_different),
-    ("swap-negative", exit_different),
-    ("unsaved", exit_same),
-    ("unsaved-marks", exit_different),
-    ("values", exit_same),
-  )
+  name = each(example_names())
+  report = expected_report(name)
+  is_same = report.ends_with("final rows are the same\n")
   Env.arguments = ["{name}.session"]
-  expect main() == exit_code and Stdout.out == expected_report(name)
+  expect main() == (if is_same { exit_same } else { exit_different }) and Stdout.out == report
 }
 
 test "several sessions get headings, and one that can't be read doesn't stop the rest" {
@@ -50,6 +35,36 @@ test "several sessions get headings, and one that can't be read doesn't stop the
   expect Stdout.out
     == "== swap.session\n{expected_report("swap")}== combine.session\n{expected_report("combine")}"
   expect Log.lines == ["pending-edits: missing: no such file or folder"]
+}
+
+test "a session with a mistake doesn't stop the rest either" {
+  Fs.files["a"] = copy "columns id name\nrow 1 Ann\nset #1 name=Anna\nsave\n".bytes
+  Fs.files["bad"] = copy "columns id\nrow 1\nrow 1\n".bytes
+  Fs.files["b"] = copy "columns id\r\nadd\r\nset #1 id=1\r\nsave\r\n".bytes
+  Env.arguments = ["a", "bad", "b"]
+  expect main() == exit_trouble
+  expect Log.lines == ["pending-edits: bad: line 3: another row has id=1"]
+  expect Stdout.out == """
+    == a
+    line 4: save
+      old: saved with 1 write
+        update id=1 set name="Anna"
+      new: saved with 1 write
+        update id=1 set name="Anna"
+    final rows are the same
+    == b
+    line 4: save
+      old: refused, nothing written
+        insert id=null  <- id can't be null
+        update id=null set id=1
+      new: saved with 1 write
+        insert id=1
+    left unsaved on the old side: 1 row
+    1 final row differs
+      old: no row has id=1
+      new: id=1
+
+    """
 }
 
 fn complaint_about(session: [u8]) -> Text {
