@@ -9,7 +9,7 @@ import ./replaying {
 }
 import ./rows { Change }
 import ./tables { Assignment, Columns, Slot, Snapshot, Value, Write, assigned, key_column }
-import ./temporaries { Temporaries, after_every_turn, is_parked }
+import ./temporaries { Temporaries, after_every_turn, first_turn, is_parked }
 
 pub fn slots_of(columns: Columns, values: [Value]) -> List<Slot> {
   claim every slot: Slot { result.has(slot) == holds(columns, values, slot) }
@@ -42,7 +42,7 @@ pub fn order_writes(columns: Columns, snapshot: Snapshot, changes: [Change]) -> 
   var temporaries = Temporaries()
   for _, values in snapshot {
     invariant every id, row in snapshot {
-      _rest.has(id) or is_row_covered(columns, row, temporaries, 0)
+      _rest.has(id) or is_row_covered(columns, row, temporaries, first_turn)
     }
 
     temporaries.add_stored(slots_of(columns, values))
@@ -51,7 +51,7 @@ pub fn order_writes(columns: Columns, snapshot: Snapshot, changes: [Change]) -> 
   for at, change in changes {
     invariant scheduler.job == job_for(start, changes[..at])
       and scheduler.job.goal == changed(start, changes[..at])
-    invariant is_covered(columns, start, temporaries, 0)
+    invariant is_covered(columns, start, temporaries, first_turn)
     invariant if is_possible { scheduler.is_gathering(start) }
     invariant if is_possible { replay(columns, start, deletes) == scheduler.job.start }
     invariant inserts.size == inserted(changes[..at]).size

@@ -2,20 +2,22 @@
 import ./tables { Slot, Value }
 
 // Time is counted in turns, with one for each of a save's updates to the table.
+pub const first_turn = 0
 pub const after_every_turn = Int.max_value()
 
 pub type Temporaries {
   texts: Set<Value> = Set(),  // The text that can't be used, in any column.
   text_count: Int = 0,
-  numbers: Map<Slot, Int> = Map(),       // The turn from which each of these can't be used.
-  last_numbers: Map<Size, Int> = Map(),  // For each column, the number to count on from.
+  numbers: Map<Slot, Int> = Map(),  // The turn from which each of these can't be used.
+  largest_stored: Map<Size, Int> = Map(),  // Each column's largest number before the save.
+  last_chosen: Map<Size, Int> = Map(),  // Each column's latest temporary number, once it has one.
 }
 
 pub fn Temporaries.new() -> Temporaries { Temporaries {} }
 
 pub spec fn Temporaries.taken_from(self, slot: Slot) -> Int {
   if slot.value is :number(_) { return @numbers.get(slot) else after_every_turn }
-  if @texts.has(slot.value) { 0 } else { after_every_turn }
+  if @texts.has(slot.value) { first_turn } else { after_every_turn }
 }
 
 pub spec fn Temporaries.has_all_of(self, earlier: Temporaries) -> Bool {
@@ -24,12 +26,12 @@ pub spec fn Temporaries.has_all_of(self, earlier: Temporaries) -> Bool {
 
 // Takes in the slots of a row that the table has when the save reads it.
 pub fn Temporaries.add_stored(edit self, slots: [Slot]) {
-  claim @has_all_of(old self) and every slot in slots { @taken_from(slot) <= 0 }
+  claim @has_all_of(old self) and every slot in slots { @taken_from(slot) <= first_turn }
 
-  @reserve(slots, 0)
+  @reserve(slots, first_turn)
   for slot in slots {
     if slot.value is :number(number) {
-      edit largest = @last_numbers.get_or_insert(slot.column, number)
+      edit largest = @largest_stored.get_or_insert(slot.column, number)
       largest = max(largest, number)
     }
   }
@@ -37,7 +39,7 @@ pub fn Temporaries.add_stored(edit self, slots: [Slot]) {
 
 // A number can still be used before the turn that it's reserved from, but text can't.
 pub fn Temporaries.reserve(edit self, slots: [Slot], from_turn: Int) {
-  require from_turn >= 0
+  require from_turn >= first_turn
   claim @has_all_of(old self) and every slot in slots { @taken_from(slot) <= from_turn }
 
   for slot in slots {
@@ -66,7 +68,7 @@ pub spec fn is_parked(
       value is not :null
         and (value is :number(_)
           or leaving.any(left => left.column == column and left.value is not :number(_)))
-        and after.taken_from(slot) <= 0
+        and after.taken_from(slot) <= first_turn
         and before.taken_from(slot) >= last_turn
     } else {
       value == row[column]
@@ -84,16 +86,18 @@ pub fn Temporaries.parked(
 ) -> List<Value> {
   claim is_parked(old self, self, old row, leaving, last_turn, result)
 
-  var text: Value = :null  // All the text that a row leaves shares one.
+  var shared_text: Value? = none  // All the text that a row leaves shares one.
   for at, slot in leaving {
     invariant is_parked(old self, self, old row, leaving[..at], last_turn, row)
-    invariant text is :null
-      or (text is :text(_) and @texts.has(text) and not (old @texts).has(text))
+    invariant if shared_text is some(chosen) {
+      chosen is :text(_) and @texts.has(chosen) and not (old @texts).has(chosen)
+    }
 
     if slot.value is :number(_) {
       row[slot.column] = :number(@next_number(slot.column, last_turn))
     } else {
-      if text is :null { text = @next_text() }
+      text = shared_text else @next_text()
+      shared_text = text
       row[slot.column] = text
     }
   }
@@ -106,14 +110,15 @@ fn Temporaries.next_number(edit self, column: Size, last_turn: Size) -> Int {
   claim (old self).is_free(column, result, last_turn)
   claim every slot: Slot {
     is_chosen = slot == Slot { column, value: :number(result) }
-    @taken_from(slot) == if is_chosen { 0 } else { (old self).taken_from(slot) }
+    @taken_from(slot) == if is_chosen { first_turn } else { (old self).taken_from(slot) }
   }
 
-  number = @free_number_after(@last_numbers[column], column, last_turn)
+  last = @last_chosen.get(column) else @largest_stored[column]
+  number = @free_number_after(last, column, last_turn)
     else @free_number_after(0, column, last_turn)
     else panic("no column holds every positive number")
-  @last_numbers[column] = number
-  @numbers[Slot { column, value: :number(number) }] = 0
+  @last_chosen[column] = number
+  @numbers[Slot { column, value: :number(number) }] = first_turn
   number
 }
 

@@ -119,7 +119,7 @@ proof fn scheduled_is_sound(gathered: Scheduler, writer: Writer, start: Contents
   require writer.columns == gathered.columns, writer.job == gathered.job, writer.writes.is_empty()
   require is_legal(writer.columns, start), is_legal(writer.columns, writer.job.goal)
   require is_schedule(writer.columns, writer.updates, writer.order)
-  require is_covered(writer.columns, start, writer.temporaries, 0)
+  require is_covered(writer.columns, start, writer.temporaries, first_turn)
   claim writer.is_sound()
 }
 
