@@ -2,7 +2,7 @@
 // write, so a row has to give up a value before another row takes it.
 part proofs/ordering, proofs/scheduler, proofs/writer
 
-import ./outcomes { can_be_made, changed, inserted, outcome, place_changed, row_after }
+import ./outcomes { can_be_made, changed, inserted, outcome, place_changed, row_after, row_before }
 import ./replaying {
   Contents, cell_of, contents_of, delete_goes_through, front_is_legal, has_text_in, holds,
   inserts_go_through, is_legal, keeps_text_in_place, key_finds_row, replay, replay_joins,
@@ -27,18 +27,84 @@ pub fn slots_of(columns: Columns, values: [Value]) -> List<Slot> {
 // two rows may hold the same slot once all the changes are made.
 pub fn order_writes(columns: Columns, snapshot: Snapshot, changes: [Change]) -> List<Write> {
   spec start = contents_of(snapshot)
-  spec is_possible = is_legal(columns, start)
-    and can_be_made(start, changes)
-    and is_legal(columns, outcome(start, changes))
+  spec is_possible = can_be_saved(columns, start, changes)
 
   // The table takes every write, and ends up with just these changes made.
   claim if is_possible { replay(columns, start, result) == outcome(start, changes) }
   claim if is_possible { keeps_text_in_place(result, start, outcome(start, changes)) }
   claim if changes.is_empty() { result.is_empty() }
 
-  var deletes = List<Write>()
-  var inserts = List<Write>()
-  var scheduler = Scheduler { columns, job: proof_only(job_for(start, [])) }
+  deletes = deletes_for(changes)
+  updates = updates_for(columns, snapshot, changes)
+  inserts = inserts_for(changes)
+  proof if is_possible {
+    writes_add_up(columns, start, changes, deletes, updates, inserts)
+  }
+
+  deletes + updates + inserts
+}
+
+spec fn can_be_saved(columns: Columns, start: Contents, changes: [Change]) -> Bool {
+  is_legal(columns, start)
+    and can_be_made(start, changes)
+    and is_legal(columns, outcome(start, changes))
+}
+
+fn deletes_for(changes: [Change]) -> List<Write> {
+  claim are_deletes_of(result, changes)
+
+  changes.filter_map(change => {
+    :delete(before) = change else return none
+    Write.delete(before[key_column])
+  })
+}
+
+fn inserts_for(changes: [Change]) -> List<Write> {
+  claim are_inserts_of(result, changes)
+
+  changes.filter_map(change => {
+    :insert(after) = change else return none
+    Write.insert(after)
+  })
+}
+
+// The order is settled before any temporary value is chosen, so it's the same for numbers and text.
+fn updates_for(columns: Columns, snapshot: Snapshot, changes: [Change]) -> List<Write> {
+  spec start = contents_of(snapshot)
+  spec job = job_for(start, changes)
+  claim if can_be_saved(columns, start, changes) { does_job(columns, result, job) }
+  claim if changes.is_empty() { result.is_empty() }
+
+  var scheduler = Scheduler(columns, changes)
+  proof if can_be_saved(columns, start, changes) { starts_sound(scheduler, start, changes) }
+  scheduler.order_all()
+
+  temporaries = temporaries_for(columns, snapshot, scheduler.updates, changes)
+  var writer = Writer {
+    columns,
+    updates: scheduler.updates,
+    order: scheduler.order,
+    temporaries,
+    job: proof_only(job),
+  }
+
+  proof if can_be_saved(columns, start, changes) { scheduled_is_sound(writer, start, changes) }
+  writer.write_all()
+  writer.writes
+}
+
+// Reserves each unique value from the turn when a row has it. That's the first turn for a stored
+// row, an update's own last turn, which is only known once it's scheduled, and after every turn for
+// an insert. An insert's values are reserved at all because text can't be used even beforehand.
+fn temporaries_for(
+  columns: Columns,
+  snapshot: Snapshot,
+  updates: [Update],
+  changes: [Change],
+) -> Temporaries {
+  claim is_covered(columns, contents_of(snapshot), result, first_turn)
+  claim has_reserved(columns, updates, result)
+
   var temporaries = Temporaries()
   for _, values in snapshot {
     invariant every id, row in snapshot {
@@ -48,64 +114,23 @@ pub fn order_writes(columns: Columns, snapshot: Snapshot, changes: [Change]) -> 
     temporaries.add_stored(slots_of(columns, values))
   }
 
-  for at, change in changes {
-    invariant scheduler.job == job_for(start, changes[..at])
-      and scheduler.job.goal == changed(start, changes[..at])
-    invariant is_covered(columns, start, temporaries, first_turn)
-    invariant if is_possible { scheduler.is_gathering(start) }
-    invariant if is_possible { replay(columns, start, deletes) == scheduler.job.start }
-    invariant inserts.size == inserted(changes[..at]).size
-    invariant every i, write in inserts {
-      write is :insert(values) and inserted(changes[..at])[i] == values
-    }
+  spec stored = temporaries
+  for at, update in updates {
+    invariant temporaries.has_all_of(stored) and has_reserved(columns, updates[..at], temporaries)
 
-    invariant deletes.size + scheduler.updates.size + inserts.size == at
+    temporaries.reserve(slots_of(columns, update.wanted), update.last_turn)
+  }
 
-    spec earlier = scheduler
-    spec earlier_deletes = deletes
-    match change {
-      :delete(before) => deletes.push(:delete(before[key_column]))
-      :update(before, after) => scheduler.add(before, after)
-      :insert(after) => {
-        temporaries.reserve(slots_of(columns, after), after_every_turn)
-        inserts.push(:insert(after))
-      }
-    }
+  spec updated = temporaries
+  for change in changes {
+    invariant temporaries.has_all_of(updated)
 
-    scheduler.job = proof_only(scheduler.job.with_change(start, change))
-    prove changes[..at + 1][..at] == changes[..at]
-    proof if is_possible {
-      is_still_untouched(start, changes, at)
-      keeps_deleting(columns, start, earlier.job, change, earlier_deletes, deletes)
-      keeps_gathering(earlier, scheduler, start, change)
+    if change is :insert(after) {
+      temporaries.reserve(slots_of(columns, after), after_every_turn)
     }
   }
 
-  spec job = scheduler.job
-  spec gathered = scheduler
-  scheduler.order_all()
-  var writer = Writer {
-    columns,
-    updates: scheduler.updates,
-    order: scheduler.order,
-    temporaries,
-    job: scheduler.job,
-  }
-
-  proof if is_possible {
-    front_is_legal(columns, job.goal, inserted(changes))
-    scheduled_is_sound(gathered, writer, start)
-  }
-
-  writer.write_all()
-  proof if is_possible {
-    inserts_go_through(columns, job.goal, inserted(changes), inserts)
-    replay_joins(columns, start, deletes, writer.writes)
-    replay_joins(columns, start, deletes + writer.writes, inserts)
-    text_stays_in_place(start, job, inserted(changes), deletes, writer.writes, inserts)
-  }
-
-  deletes + writer.writes + inserts
+  temporaries
 }
 
 type Update {
@@ -122,11 +147,23 @@ type Scheduler {
   updates: List<Update> = [],
   holders: Map<Slot, Size> = Map(),  // The index of the update that has yet to leave each slot.
   order: List<Size> = [],            // The index of the update that writes at each turn.
-  job: ProofOnly<Job> = proof_only(Job {}),
 }
   claim every slot, index in @holders {
     index < @updates.size and @updates[index].leaving.has(slot)
   }
+
+fn Scheduler.new(columns: Columns, changes: [Change]) -> Scheduler {
+  claim result.columns == columns and result.has_gathered(changes)
+
+  var scheduler = Scheduler { columns }
+  for at, change in changes {
+    invariant scheduler.has_gathered(changes[..at])
+
+    if change is :update(before, after) { scheduler.add(before, after) }
+  }
+
+  scheduler
+}
 
 fn Scheduler.add(edit self, before: [Value], after: [Value]) {
   claim is_added(old self, self, before, after)
@@ -225,17 +262,11 @@ type Writer {
 }
 
 fn Writer.write_all(edit self) {
-  spec is_ready = (old self).is_sound() and (old @writes).is_empty()
-  claim if is_ready { replay(@columns, @job.start, @writes) == @job.goal }
-  claim if is_ready { keeps_text_in_place(@writes, @job.start, @job.goal) }
+  spec is_ready = (old self).is_sound()
+    and has_reserved(old @columns, old @updates, old @temporaries)
+    and (old @writes).is_empty()
+  claim if is_ready { does_job(@columns, @writes, @job) }
   claim @writes.size == old @writes.size + @order.size
-
-  for at, update in @updates {
-    invariant @temporaries.has_all_of(old @temporaries)
-    invariant has_reserved(@columns, @updates[..at], @temporaries)
-
-    @temporaries.reserve(slots_of(@columns, update.wanted), update.last_turn)
-  }
 
   for turn in 0..@order.size {
     invariant @writes.size == old @writes.size + turn

@@ -1,21 +1,32 @@
 // Why the deletes, the updates and the inserts together make all the changes.
 part of ordering
 
-// The state of a scheduler that's still being given its updates. `job.start` is the table after the
-// deletes so far, and `job.goal` is that after the updates so far too.
-spec fn Scheduler.is_gathering(self, start: Contents) -> Bool {
-  @order.is_empty()
-    and (every update in @updates { not update.is_started })
-    and tracks(@updates, @job.places, @job.start, @job.goal)
-    and @job.start.size == start.size
-    and (every place, row in @job.start { row is none or row == start[place] })
-    and lists_what_is_left(@columns, @updates, @holders)
+spec fn are_deletes_of(writes: [Write], changes: [Change]) -> Bool {
+  deletes = changes.filter(change => change is :delete(_))
+  writes.size == deletes.size and every i, write in writes {
+    write is :delete(key) and key == cell_of(row_before(deletes[i]), key_column)
+  }
 }
 
-spec fn lists_what_is_left(columns: Columns, updates: [Update], holders: Map<Slot, Size>) -> Bool {
-  every index, update in updates {
-    knows_what_it_leaves(columns, update)
-      and every slot in update.leaving { holders.get(slot) == index }
+spec fn are_updates_of(updates: [Update], changes: [Change]) -> Bool {
+  updated = changes.filter(change => change is :update(_, _))
+  updates.size == updated.size and every i, update in updates {
+    row_before(updated[i]) == update.current and row_after(updated[i]) == update.wanted
+  }
+}
+
+spec fn are_inserts_of(writes: [Write], changes: [Change]) -> Bool {
+  inserts = changes.filter(change => change is :insert(_))
+  writes.size == inserts.size
+    and every i, write in writes { write is :insert(values) and row_after(inserts[i]) == values }
+}
+
+// The scheduler has been given these changes' updates, and hasn't begun to order them.
+spec fn Scheduler.has_gathered(self, changes: [Change]) -> Bool {
+  @order.is_empty() and are_updates_of(@updates, changes) and every update in @updates {
+    not update.is_started
+      and knows_what_it_leaves(@columns, update)
+      and every slot in update.leaving { @holders.has(slot) }
   }
 }
 
@@ -37,8 +48,11 @@ spec fn Job.with_change(self, start: Contents, change: Change) -> Job {
   Job { ..self, goal, places: @places + [place] }
 }
 
+// Its start is the table after these changes' deletes, and its goal is that after their updates
+// too.
 spec fn job_for(start: Contents, changes: [Change]) -> Job {
-  claim result.start.size == start.size and result.goal.size == start.size
+  claim result.start.size == start.size and result.goal == changed(start, changes)
+  claim every place, row in result.start { row is none or row == start[place] }
 
   last = changes.last() else return Job { start, goal: start }
   job_for(start, changes[..changes.size - 1]).with_change(start, last)
@@ -55,39 +69,45 @@ proof fn is_still_untouched(start: Contents, changes: [Change], at: Int) {
   claim job_for(start, changes[..at]).is_open_to(start, changes[at])
 }
 
-proof fn keeps_deleting(
-  columns: Columns,
-  start: Contents,
-  job: Job,
-  change: Change,
-  before: [Write],
-  after: [Write],
-) {
-  require is_legal(columns, start), job.is_open_to(start, change), job.goal.size == start.size
-  require replay(columns, start, before) == job.start
-  require if change is :delete(row) {
-    after == before + [Write.delete(cell_of(row, key_column))]
-  } else {
-    after == before
-  }
+proof fn deletes_go_through(columns: Columns, start: Contents, changes: [Change], writes: [Write]) {
+  require is_legal(columns, start), can_be_made(start, changes), are_deletes_of(writes, changes)
+  claim replay(columns, start, writes) == job_for(start, changes).start
 
-  claim replay(columns, start, after) == job.with_change(start, change).start
-
-  if change is :delete(_) and place_changed(start, change) is some(place) {
-    delete_goes_through(columns, start, before, job.start, place, after[before.size])
+  if changes.last() is some(last) {
+    earlier = changes[..changes.size - 1]
+    is_still_untouched(start, changes, earlier.size)
+    if last is :delete(_) and place_changed(start, last) is some(place) {
+      done = writes[..writes.size - 1]
+      deletes_go_through(columns, start, earlier, done)
+      delete_goes_through(
+        columns,
+        start,
+        done,
+        job_for(start, earlier).start,
+        place,
+        writes[done.size],
+      )
+    } else {
+      deletes_go_through(columns, start, earlier, writes)
+    }
   }
 }
 
-// All that taking in one change does to the scheduler.
-spec fn is_taken_in(before: Scheduler, after: Scheduler, start: Contents, change: Change) -> Bool {
-  after.columns == before.columns
-    and after.order == before.order
-    and after.job == before.job.with_change(start, change)
-    and match change {
-      :update(current, wanted) => is_added(before, after, current, wanted)
-      :insert(_) | :delete(_) =>
-        after.updates == before.updates and identical(after.holders, before.holders)
+proof fn updates_track_job(start: Contents, changes: [Change], updates: [Update]) {
+  require can_be_made(start, changes), are_updates_of(updates, changes)
+
+  spec job = job_for(start, changes)
+  claim tracks(updates, job.places, job.start, job.goal)
+
+  if changes.last() is some(last) {
+    earlier = changes[..changes.size - 1]
+    is_still_untouched(start, changes, earlier.size)
+    if last is :update(_, _) {
+      updates_track_job(start, earlier, updates[..updates.size - 1])
+    } else {
+      updates_track_job(start, earlier, updates)
     }
+  }
 }
 
 spec fn is_added(before: Scheduler, after: Scheduler, current: [Value], wanted: [Value]) -> Bool {
@@ -106,36 +126,52 @@ spec fn is_added(before: Scheduler, after: Scheduler, current: [Value], wanted: 
     }
 }
 
-proof fn keeps_gathering(before: Scheduler, after: Scheduler, start: Contents, change: Change) {
-  require is_legal(before.columns, start),
-    before.is_gathering(start),
-    is_taken_in(before, after, start, change)
-  require before.job.is_open_to(start, change)
-  claim after.is_gathering(start)
+// No two rows of a legal table leave the same slot, so each is listed as the holder of its own.
+proof fn starts_sound(scheduler: Scheduler, start: Contents, changes: [Change]) {
+  require can_be_saved(scheduler.columns, start, changes), scheduler.has_gathered(changes)
+  claim scheduler.is_sound()
+
+  updates_track_job(start, changes, scheduler.updates)
 }
 
-proof fn scheduled_is_sound(gathered: Scheduler, writer: Writer, start: Contents) {
-  require gathered.is_gathering(start), are_same_updates(gathered.updates, writer.updates)
-  require writer.columns == gathered.columns, writer.job == gathered.job, writer.writes.is_empty()
-  require is_legal(writer.columns, start), is_legal(writer.columns, writer.job.goal)
+proof fn scheduled_is_sound(writer: Writer, start: Contents, changes: [Change]) {
+  require can_be_saved(writer.columns, start, changes), are_updates_of(writer.updates, changes)
+  require writer.job == job_for(start, changes), writer.writes.is_empty()
+  require every update in writer.updates { knows_what_it_leaves(writer.columns, update) }
   require is_schedule(writer.columns, writer.updates, writer.order)
   require is_covered(writer.columns, start, writer.temporaries, first_turn)
   claim writer.is_sound()
+
+  updates_track_job(start, changes, writer.updates)
+  front_is_legal(writer.columns, writer.job.goal, inserted(changes))
 }
 
-proof fn text_stays_in_place(
+proof fn inserted_are_inserts(changes: [Change]) {
+  claim inserted(changes)
+    == changes.filter(change => change is :insert(_)).map(change => row_after(change))
+
+  if changes.size > 0 { inserted_are_inserts(changes[..changes.size - 1]) }
+}
+
+proof fn writes_add_up(
+  columns: Columns,
   start: Contents,
-  job: Job,
-  added: Contents,
+  changes: [Change],
   deletes: [Write],
   updates: [Write],
   inserts: [Write],
 ) {
-  require job.start.size == start.size,
-    every place, row in job.start { row is none or row == start[place] }
-  require every write in deletes { write is :delete(_) }
-  require keeps_text_in_place(updates, job.start, job.goal)
-  require inserts.size == added.size,
-    every i, write in inserts { write is :insert(values) and added[i] == values }
-  claim keeps_text_in_place(deletes + updates + inserts, start, job.goal + added)
+  spec job = job_for(start, changes)
+
+  require can_be_saved(columns, start, changes), does_job(columns, updates, job)
+  require are_deletes_of(deletes, changes), are_inserts_of(inserts, changes)
+
+  claim replay(columns, start, deletes + updates + inserts) == outcome(start, changes)
+  claim keeps_text_in_place(deletes + updates + inserts, start, outcome(start, changes))
+
+  deletes_go_through(columns, start, changes, deletes)
+  inserted_are_inserts(changes)
+  inserts_go_through(columns, job.goal, inserted(changes), inserts)
+  replay_joins(columns, start, deletes, updates)
+  replay_joins(columns, start, deletes + updates, inserts)
 }

@@ -4,6 +4,11 @@ part of ordering
 // The table before the first update and after the last, and the place there of each update's row.
 spec data Job { start: Contents = [], goal: Contents = [], places: List<Int> = [] }
 
+spec fn does_job(columns: Columns, writes: [Write], job: Job) -> Bool {
+  replay(columns, job.start, writes) == job.goal
+    and keeps_text_in_place(writes, job.start, job.goal)
+}
+
 // What the table holds after the writes so far.
 spec fn Writer.rows(self) -> Contents { replay(@columns, @job.start, @writes) else [] }
 
