@@ -1,0 +1,16 @@
+// How the conflicts that the grid knows of bear on what a save reports.
+part of rows
+
+// Once a refresh has found a conflict, nothing that's typed can hide it from the save.
+pub proof fn typing_hides_no_conflict(row: Row, snapshot: Snapshot, typed: Assignment, after: Row) {
+  claim if is_overtaken(row, snapshot) and row.refreshed(snapshot) returns found {
+    if is_typed_in(found, after, typed.column, typed.value) { is_overtaken(after, snapshot) }
+  }
+}
+
+// While the grid's reading of a row is current, it marks just the conflicts that a save reports.
+pub proof fn marks_match_the_save(row: Row, snapshot: Snapshot) {
+  require is_current(row, snapshot)
+
+  claim (row.theirs() is not none) == is_overtaken(row, snapshot)
+}
