@@ -64,7 +64,7 @@ pub fn Buffer.perform(edit self, action: Action, read_table: fn() -> Snapshot) {
     :add(assignments) => @rows.push(Row.added(@columns.size, assignments))
     :delete(position) => {
       @check_editable(position)
-      @rows[position].is_deleted = true
+      @rows[position].is_deleted_by_me = true
     }
     :revert(position) => {
       edit row = @rows.get(position) else fail Rejection.no_such_row
@@ -78,7 +78,7 @@ pub fn Buffer.perform(edit self, action: Action, read_table: fn() -> Snapshot) {
 spec fn rejection_of(action: Action, grid: [Row]) -> Rejection? {
   (:set(position, _) | :delete(position) | :revert(position)) = action else return none
   row = grid.get(position) else return Rejection.no_such_row
-  if row.is_deleted and action is not :revert(_) { Rejection.row_deleted } else { none }
+  if row.is_deleted_by_me and action is not :revert(_) { Rejection.row_deleted } else { none }
 }
 
 // An action does what it says to the row that it names, and nothing to the edits of any other.
@@ -89,10 +89,10 @@ spec fn is_performed(action: Action, width: Int, before: [Row], after: [Row]) ->
     :add(assignments) => after.last() is some(row)
       and after == before + [row]
       and row.id is none
-      and not row.is_deleted
+      and not row.is_deleted_by_me
       and shows(row, assigned(nulls(width), assignments))
     :delete(at) => differs_only_at(at, before, after)
-      and after[at] == Row { ..before[at], is_deleted: true }
+      and after[at] == Row { ..before[at], is_deleted_by_me: true }
     :revert(at) => differs_only_at(at, before, after) and is_reverted(before[at], after[at])
     :sort(_) => is_permutation(after, before)
     :refresh => has_edits_of(after, before) and has_edits_of(before, after)
@@ -161,7 +161,7 @@ spec fn is_up_to_date(grid: [Row], snapshot: Snapshot) -> Bool {
     any row in grid { row.id == id and has_read(row, stored) }
   })
     and every row in grid {
-      if row.id is some(id) and not snapshot.has(id) { row.has_edits() and row.is_gone }
+      if row.id is some(id) and not snapshot.has(id) { row.has_edits() and row.is_deleted_by_them }
     }
 }
 
@@ -171,7 +171,7 @@ pub spec fn is_freshly_loaded(grid: [Row], snapshot: Snapshot) -> Bool {
 
 fn Buffer.check_editable(self, position: Position) {
   row = @rows.get(position) else fail Rejection.no_such_row
-  if row.is_deleted { fail Rejection.row_deleted }
+  if row.is_deleted_by_me { fail Rejection.row_deleted }
 }
 
 fn Buffer.set(edit self, position: Position, assignment: Assignment) {

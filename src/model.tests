@@ -22,7 +22,7 @@ type Model {
   deleted: Set<Tag> = Set(),
   missing: List<Tag> = [],  // The loaded rows that weren't there when they were last read.
   typed: Map<(Tag, Int), Value> = Map(),
-  seen: Map<(Tag, Int), Value> = Map(),  // What each edited or deleted cell held beforehand.
+  base: Map<(Tag, Int), Value> = Map(),  // What each edit or delete is made over.
 }
 
 fn Model.set(edit self, tag: Tag, column: Int, value: Value) {
@@ -32,10 +32,10 @@ fn Model.set(edit self, tag: Tag, column: Int, value: Value) {
   }
 
   @typed[(tag, column)] = value
-  if not @seen.has((tag, column)) { @seen[(tag, column)] = @loaded[tag][column] }
-  if @seen[(tag, column)] == value and @loaded[tag][column] == value and not @missing.has(tag) {
+  if not @base.has((tag, column)) { @base[(tag, column)] = @loaded[tag][column] }
+  if @base[(tag, column)] == value and @loaded[tag][column] == value and not @missing.has(tag) {
     @typed.swap_remove((tag, column))
-    @seen.swap_remove((tag, column))
+    @base.swap_remove((tag, column))
   }
 }
 
@@ -43,25 +43,25 @@ fn Model.delete(edit self, tag: Tag) {
   @deleted.add(tag)
   row = @loaded.get(tag) else return
   for column, value in row {
-    if not @seen.has((tag, column)) { @seen[(tag, column)] = value }
+    if not @base.has((tag, column)) { @base[(tag, column)] = value }
   }
 }
 
 fn Model.revert(edit self, tag: Tag) {
   if @added.has(tag) { @deleted.add(tag) } else { @deleted.swap_remove(tag) }
   @typed.retain((cell, _) => cell.0 != tag)
-  @seen.retain((cell, _) => cell.0 != tag)
+  @base.retain((cell, _) => cell.0 != tag)
 }
 
 fn Model.refresh(edit self, stored: Rows) {
-  edited = @seen.keys().map(cell => cell.0)
+  edited = @base.keys().map(cell => cell.0)
   @loaded.retain((tag, _) => edited.has(tag))
   @missing = @loaded.keys().filter(tag => not stored.has(tag))
   for tag, row in stored { @loaded[tag] = row }
 }
 
 fn Model.reread_edited(edit self, stored: Rows) {
-  for (tag, _), _ in @seen {
+  for (tag, _), _ in @base {
     if stored.get(tag) is some(row) { @loaded[tag] = row } else { @missing.push_unique(tag) }
   }
 }
@@ -83,13 +83,13 @@ fn Model.state(self, tag: Tag) -> RowState {
 
 fn Model.interference(self, stored: Rows) -> List<Conflict> {
   var found = List<Conflict>()
-  for (tag, column), value in @seen {
+  for (tag, column), value in @base {
     if stored.get(tag) is some(row) and row[column] != value {
       found.push(:interference(:cell_changed(row[0], column, value, row[column])))
     }
   }
 
-  for tag in Set.of(@seen.keys().map(cell => cell.0)) {
+  for tag in Set.of(@base.keys().map(cell => cell.0)) {
     if not stored.has(tag) and not @deleted.has(tag) {
       found.push(:interference(:row_deleted(@loaded[tag][0])))
     }
@@ -109,7 +109,7 @@ fn Model.theirs(self, tag: Tag) -> Theirs? {
     Assignment { column, value: @loaded[tag][column] }
   })
 
-  changed = cells.filter(cell => @seen.get((tag, cell.column)) is some(was) and was != cell.value)
+  changed = cells.filter(cell => @base.get((tag, cell.column)) is some(was) and was != cell.value)
   if changed.is_empty() { none } else { Theirs.changed(changed) }
 }
 
@@ -127,14 +127,14 @@ fn Model.settle(edit self, tag: Tag, choice: Choice, columns: [Size]) -> Bool {
     }
     (:deleted, :theirs) => @delete(tag)
     (:changed(_), :mine) if @deleted.has(tag) => for column, value in @loaded[tag] {
-      @seen[(tag, column)] = value
+      @base[(tag, column)] = value
     }
     (:changed(_), :theirs) if @deleted.has(tag) => @revert(tag)
     (:changed(cells), _) => {
       chosen = cells.filter(cell => columns.is_empty() or columns.has(cell.column))
       for cell in chosen {
         mine = @typed[(tag, cell.column)]
-        @seen[(tag, cell.column)] = cell.value
+        @base[(tag, cell.column)] = cell.value
         @set(tag, cell.column, if choice is :mine { mine } else { cell.value })
       }
 

@@ -130,8 +130,8 @@ fn write_text(columns: [Column], write: Write) -> Text {
 
 fn conflict_text(columns: [Column], conflict: Conflict) -> Text {
   match conflict {
-    :interference(:cell_changed(key, column, seen, theirs)) => {
-      change = "{columns[column].name} from {value_text(seen)} to {value_text(theirs)}"
+    :interference(:cell_changed(key, column, base, theirs)) => {
+      change = "{columns[column].name} from {value_text(base)} to {value_text(theirs)}"
       "{key_text(columns, key)}: someone else changed {change}"
     }
     :interference(:row_deleted(key)) => "{key_text(columns, key)}: someone else deleted the row"

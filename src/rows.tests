@@ -32,7 +32,7 @@ test "an added row is one insert, or nothing once it's deleted" {
   row.set(name_column, :text("Di"))
   expect row.change(Map()) == Change.insert([:number(4), :null, :text("Di")])
 
-  row.is_deleted = true
+  row.is_deleted_by_me = true
   expect row.change(Map()) is none
 }
 
@@ -49,7 +49,7 @@ test "a revert clears a conflict, and nothing that's typed after a refresh does"
 }
 
 test "a delete conflicts with a change to any cell, but not with another delete" {
-  row = Row { ..Row.loaded(ann_id, ann), is_deleted: true }
+  row = Row { ..Row.loaded(ann_id, ann), is_deleted_by_me: true }
   snapshot = holding(person(1, "new@x", "Ann"))
   expect row.refreshed(snapshot).interference(snapshot)
     == [:cell_changed(:number(1), email_column, :text("ann@x"), :text("new@x"))]
@@ -105,7 +105,7 @@ test "a kept cell that has their value is no longer edited" {
 }
 
 test "a kept delete stands over the values last read, and a taken one is reverted" {
-  deleted = Row { ..ann_contested("Mine"), is_deleted: true }
+  deleted = Row { ..ann_contested("Mine"), is_deleted_by_me: true }
   var kept = copy deleted, taken = copy deleted
   kept.settle(:mine, [])
   expect kept.shown() == ShownRow { values: person(1, "mine@x", "Mine"), state: :deleted }
@@ -129,12 +129,12 @@ test "a row that they deleted is added again as it's shown, or else deleted" {
 
 test "naming columns passes over a row that either side has deleted" {
   contested = ann_contested("Mine")
-  before = each(Row { ..contested, is_deleted: true }, contested.refreshed(Map()))
+  before = each(Row { ..contested, is_deleted_by_me: true }, contested.refreshed(Map()))
   var row = copy before
   row.settle(each(Choice.all), [id_column, email_column, name_column])
   expect row == before
 }
 
 test "a row that both sides have deleted has nothing to settle, whatever they changed first" {
-  expect not Row { ..ann_contested("Mine"), is_deleted: true }.refreshed(Map()).can_settle([])
+  expect not Row { ..ann_contested("Mine"), is_deleted_by_me: true }.refreshed(Map()).can_settle([])
 }

@@ -12,7 +12,8 @@ import ./replaying {
   replay, two_holders,
 }
 import ./rows {
-  Change, Interference, Row, has_conflict_in, interference_with, is_current, is_overtaken,
+  Change, Interference, Row, has_conflict_in, has_interference, interference_with, is_current,
+  shown_values,
 }
 import ./tables { Columns, RowId, Slot, Snapshot, Value, Write, key_column, snapshot_of }
 
@@ -65,11 +66,11 @@ fn plan_save(buffer: Buffer, snapshot: Snapshot) -> Plan {
 
   // If someone else has changed an edited cell in any row, there's a conflict to report.
   claim every row in buffer.rows {
-    if is_overtaken(row, snapshot) { result is :conflicts(found) and not found.is_empty() }
+    if has_interference(row, snapshot) { result is :conflicts(found) and not found.is_empty() }
   }
 
   // Otherwise the save goes through exactly if the wanted rows have keys, and no duplicates.
-  claim if is_intact and not buffer.rows.any(row => is_overtaken(row, snapshot)) {
+  claim if is_intact and not buffer.rows.any(row => has_interference(row, snapshot)) {
     (result is :writes(_)) == is_legal(buffer.columns, wanted)
   }
 
@@ -139,16 +140,16 @@ spec fn row_with_id(grid: [Row], id: RowId) -> Row? {
 
 // It has what was typed, and the table's own values in its other cells.
 spec fn edited_row(row: Row, stored: [Value]) -> List<Value>? {
-  if row.is_deleted { return none }
+  if row.is_deleted_by_me { return none }
   range_list(0, stored.size).map(column => row.cells.get(column)?.typed else stored[column])
 }
 
 // A row that was added and then deleted isn't among them.
 spec fn added_rows(grid: [Row]) -> Contents {
-  grid.filter(row => row.id is none and not row.is_deleted).map(row => some(shown_values(row)))
+  grid
+    .filter(row => row.id is none and not row.is_deleted_by_me)
+    .map(row => some(shown_values(row)))
 }
-
-spec fn shown_values(row: Row) -> [Value] { row.cells.map(cell => cell.typed else cell.latest) }
 
 // Finds what would be wrong with the table after all the changes, which no order could mend.
 fn broken_constraints(columns: Columns, snapshot: Snapshot, changes: [Change]) -> List<Conflict> {

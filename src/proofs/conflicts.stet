@@ -3,8 +3,8 @@ part of rows
 
 // Once a refresh has found a conflict, nothing that's typed can hide it from the save.
 pub proof fn typing_hides_no_conflict(row: Row, snapshot: Snapshot, typed: Assignment, after: Row) {
-  claim if is_overtaken(row, snapshot) and row.refreshed(snapshot) returns found {
-    if is_typed_in(found, after, typed.column, typed.value) { is_overtaken(after, snapshot) }
+  claim if has_interference(row, snapshot) and row.refreshed(snapshot) returns found {
+    if is_typed_in(found, after, typed.column, typed.value) { has_interference(after, snapshot) }
   }
 }
 
@@ -12,5 +12,5 @@ pub proof fn typing_hides_no_conflict(row: Row, snapshot: Snapshot, typed: Assig
 pub proof fn marks_match_the_save(row: Row, snapshot: Snapshot) {
   require is_current(row, snapshot)
 
-  claim (row.theirs() is not none) == is_overtaken(row, snapshot)
+  claim (row.known_conflict() is not none) == has_interference(row, snapshot)
 }

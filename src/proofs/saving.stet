@@ -3,7 +3,7 @@ part of saving
 
 spec fn is_change_of(row: Row, snapshot: Snapshot, change: Change?) -> Bool {
   id = row.id else {
-    return if row.is_deleted {
+    return if row.is_deleted_by_me {
       change is none
     } else {
       change is some(:insert(after)) and after == shown_values(row)

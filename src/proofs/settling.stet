@@ -13,12 +13,12 @@ pub proof fn keeping_overrides_only_what_was_read(
   require is_settled(before, after, :mine, columns), is_chosen(before, columns, column)
 
   spec was = before.cells[column]
-  claim if (before.is_deleted or was.typed != was.latest)
+  claim if (before.is_deleted_by_me or was.typed != was.latest)
       and before.id is some(id)
       and snapshot.get(id) is some(stored)
       and stored.get(column) is some(theirs)
       and theirs != was.latest {
-    is_overtaken(after, snapshot)
+    has_interference(after, snapshot)
       and interference_at(after, stored, column)
         == [:cell_changed(stored[key_column], column, was.latest, theirs)]
   }
@@ -35,7 +35,7 @@ pub proof fn settling_spares_other_cells(
   snapshot: Snapshot,
 ) {
   require is_settled(before, after, choice, columns), not is_chosen(before, columns, other)
-  require not before.is_deleted, not is_known_deleted(before), other < before.cells.size
+  require not before.is_deleted_by_me, not is_known_deleted(before), other < before.cells.size
 
   claim after.cells[other].typed == before.cells[other].typed
   claim is_known_changed(after, other) == is_known_changed(before, other)
@@ -43,7 +43,7 @@ pub proof fn settling_spares_other_cells(
     if snapshot.get(id) is some(stored) {
       interference_at(after, stored, other) == interference_at(before, stored, other)
     } else {
-      before.cells[other].typed is none or is_overtaken(after, snapshot)
+      before.cells[other].typed is none or has_interference(after, snapshot)
     }
   }
 }
@@ -52,8 +52,8 @@ pub proof fn settling_spares_other_cells(
 pub proof fn keeping_loses_nothing(before: Row, after: Row, columns: [Size]) {
   require is_settled(before, after, :mine, columns)
 
-  claim shows(after, before.cells.map(cell => cell.typed else cell.latest))
-  claim after.is_deleted == before.is_deleted
+  claim shows(after, shown_values(before))
+  claim after.is_deleted_by_me == before.is_deleted_by_me
 }
 
 // Settling never makes a new conflict or spoils the grid's reading, and with no columns it leaves

@@ -10,16 +10,16 @@ pub type Change =
 // Lays the row's edits over what the table holds now. Returns none if there's nothing to write.
 pub fn Row.change(self, snapshot: Snapshot) -> Change? {
   // A row that's added and then deleted is never written, and nor is one without edits.
-  claim if (@id is none and @is_deleted) or not @has_edits() { result is none }
+  claim if (@id is none and @is_deleted_by_me) or not @has_edits() { result is none }
 
   // Any other added row is inserted as it's shown.
-  claim if @id is none and not @is_deleted { result == Change.insert(@shown().values) }
+  claim if @id is none and not @is_deleted_by_me { result == Change.insert(@shown().values) }
 
   // A stored row is deleted if the user deleted it. Otherwise it ends up with what was typed, and
   // its other cells are left alone.
   claim if @id is some(id) and snapshot.get(id) is some(stored) and stored.size == @cells.size {
     match result {
-      some(:delete(before)) => @is_deleted and before == stored
+      some(:delete(before)) => @is_deleted_by_me and before == stored
       some(:update(before, after)) =>
         before == stored and after != stored and is_typed_over(self, stored, after)
       some(:insert(_)) => false
@@ -30,16 +30,16 @@ pub fn Row.change(self, snapshot: Snapshot) -> Change? {
   claim if @id is some(id) and not snapshot.has(id) { result is none }
 
   if not @has_edits() { return none }
-  id = @id else return if @is_deleted { none } else { Change.insert(@shown().values) }
+  id = @id else return if @is_deleted_by_me { none } else { Change.insert(@shown().values) }
   before = try snapshot.get(id)
-  if @is_deleted { return Change.delete(before) }
+  if @is_deleted_by_me { return Change.delete(before) }
 
   after = List.filled_by(@cells.size, column => @cells[column].typed else before[column])
   if after == before { none } else { Change.update(before, after) }
 }
 
 spec fn is_typed_over(row: Row, before: [Value], after: [Value]) -> Bool {
-  not row.is_deleted and after.size == before.size and every column, cell in row.cells {
+  not row.is_deleted_by_me and after.size == before.size and every column, cell in row.cells {
     after.get(column) == if cell.typed is none { before.get(column) } else { cell.typed }
   }
 }

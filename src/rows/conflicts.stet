@@ -1,8 +1,15 @@
 // Finds where someone else's writes conflict with a row's edits.
+//
+// A cell that I've edited, or whose row I've deleted, is in conflict if their value isn't its base.
+// So is a row that I've edited and they've deleted. There are two ways to ask about that:
+// - A known conflict goes by the grid's last reading of the row, which may be out of date. It's
+//   what `show` marks, and what `keep` and `take` settle.
+// - Interference goes by a snapshot of the table as it is now. It's what a save reports.
+// They agree while that reading is current, as `marks_match_the_save` proves.
 part of rows
 
 // The conflicts that the grid's last reading of the row gives.
-pub fn Row.theirs(self) -> Theirs? {
+pub fn Row.known_conflict(self) -> Theirs? {
   claim (result is some(:deleted)) == is_known_deleted(self)
   claim (result is some(:changed(_))) == any column, _ in @cells { is_known_changed(self, column) }
   claim if result is some(:changed(marks)) {
@@ -12,28 +19,33 @@ pub fn Row.theirs(self) -> Theirs? {
     }
   }
 
-  if @is_gone {
+  if @is_deleted_by_them {
     return if @state() is :edited { Theirs.deleted } else { none }
   }
 
   var changed = List<Assignment>()
   for column, cell in @cells {
-    if @is_contested(column) { changed.push(Assignment { column, value: cell.latest }) }
+    if @has_known_change(column) { changed.push(Assignment { column, value: cell.latest }) }
   }
 
   if changed.is_empty() { none } else { Theirs.changed(changed) }
 }
 
-fn Row.is_contested(self, column: Size) -> Bool {
+fn Row.has_known_change(self, column: Size) -> Bool {
+  claim result == is_known_changed(self, column)
+
   cell = @cells[column]
-  @id is not none and not @is_gone and @is_at_stake(column) and cell.latest != cell.seen
+  @id is not none
+    and not @is_deleted_by_them
+    and @is_edited_or_deleted(column)
+    and cell.latest != cell.base
 }
 
 // The grid has found that someone else deleted a row that the user edited.
 pub spec fn is_known_deleted(row: Row) -> Bool {
   row.id is not none
-    and row.is_gone
-    and not row.is_deleted
+    and row.is_deleted_by_them
+    and not row.is_deleted_by_me
     and any cell in row.cells { cell.typed is not none }
 }
 
@@ -41,25 +53,25 @@ pub spec fn is_known_deleted(row: Row) -> Bool {
 pub spec fn is_known_changed(row: Row, column: Int) -> Bool {
   cell = row.cells.get(column) else return false
   row.id is not none
-    and not row.is_gone
-    and (row.is_deleted or cell.typed is not none)
-    and cell.latest != cell.seen
+    and not row.is_deleted_by_them
+    and (row.is_deleted_by_me or cell.typed is not none)
+    and cell.latest != cell.base
 }
 
-// Someone else got there first.
+// A conflict with someone else, as a save reports it.
 pub type Interference =
-  | cell_changed(key: Value, column: Size, seen: Value, theirs: Value)
+  | cell_changed(key: Value, column: Size, base: Value, theirs: Value)
   | row_deleted(key: Value)
 
 // Someone else has changed or deleted a cell that the user edited, or changed a row that the user
 // deleted.
-pub spec fn is_overtaken(row: Row, snapshot: Snapshot) -> Bool {
+pub spec fn has_interference(row: Row, snapshot: Snapshot) -> Bool {
   id = row.id else return false
   stored = snapshot.get(id)
-    else return not row.is_deleted and any cell in row.cells { cell.typed is not none }
+    else return not row.is_deleted_by_me and any cell in row.cells { cell.typed is not none }
 
   any column, cell in row.cells {
-    (row.is_deleted or cell.typed is not none) and stored.get(column) != cell.seen
+    (row.is_deleted_by_me or cell.typed is not none) and stored.get(column) != cell.base
   }
 }
 
@@ -68,7 +80,7 @@ pub spec fn interference_with(row: Row, snapshot: Snapshot) -> [Interference] {
   id = row.id else return []
   stored = snapshot.get(id) else {
     key = row.cells.get(key_column)?.latest else :null
-    return if is_overtaken(row, snapshot) { [:row_deleted(key)] } else { [] }
+    return if has_interference(row, snapshot) { [:row_deleted(key)] } else { [] }
   }
 
   range_list(0, row.cells.size).flat_map(column => interference_at(row, stored, column))
@@ -77,12 +89,12 @@ pub spec fn interference_with(row: Row, snapshot: Snapshot) -> [Interference] {
 spec fn interference_at(row: Row, stored: [Value], column: Int) -> [Interference] {
   cell = row.cells.get(column) else return []
   theirs = stored.get(column) else return []
-  if (not row.is_deleted and cell.typed is none) or theirs == cell.seen { return [] }
-  [:cell_changed(stored[key_column], column, cell.seen, theirs)]
+  if (not row.is_deleted_by_me and cell.typed is none) or theirs == cell.base { return [] }
+  [:cell_changed(stored[key_column], column, cell.base, theirs)]
 }
 
 pub fn Row.interference(self, snapshot: Snapshot) -> List<Interference> {
-  claim result.is_empty() == not is_overtaken(self, snapshot)
+  claim result.is_empty() == not has_interference(self, snapshot)
   claim result == interference_with(self, snapshot)
 
   id = @id else return []
@@ -92,8 +104,8 @@ pub fn Row.interference(self, snapshot: Snapshot) -> List<Interference> {
 
   var found = List<Interference>()
   for column, cell in @cells {
-    if @is_at_stake(column) and stored[column] != cell.seen {
-      found.push(:cell_changed(stored[key_column], column, cell.seen, stored[column]))
+    if @is_edited_or_deleted(column) and stored[column] != cell.base {
+      found.push(:cell_changed(stored[key_column], column, cell.base, stored[column]))
     }
   }
 

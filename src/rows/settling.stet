@@ -6,8 +6,8 @@ part of rows
 pub fn Row.can_settle(self, columns: [Size]) -> Bool {
   claim result == has_conflict_in(self, columns)
 
-  if columns.is_empty() { return @theirs() is not none }
-  not @is_deleted and columns.any(column => @is_contested(column))
+  if columns.is_empty() { return @known_conflict() is not none }
+  not @is_deleted_by_me and columns.any(column => @has_known_change(column))
 }
 
 pub spec fn has_conflict_in(row: Row, columns: [Size]) -> Bool {
@@ -18,7 +18,8 @@ pub spec fn has_conflict_in(row: Row, columns: [Size]) -> Bool {
 // The cell has a known conflict, and a step that names these columns settles it.
 pub spec fn is_chosen(row: Row, columns: [Size], column: Int) -> Bool {
   is_known_changed(row, column)
-    and (columns.is_empty() or (not row.is_deleted and any named in columns { named == column }))
+    and (columns.is_empty()
+      or (not row.is_deleted_by_me and any named in columns { named == column }))
 }
 
 // Settles the known conflicts in these columns, or all of them if there are no columns.
@@ -27,12 +28,12 @@ pub fn Row.settle(edit self, choice: Choice, columns: [Size]) {
 
   if not @can_settle(columns) { return }
   match choice {
-    :mine if @is_gone => self = Row {
+    :mine if @is_deleted_by_them => self = Row {
       id: none,
       cells: @cells.map(cell => Cell.loaded(cell.shown())),
     }
-    :theirs if @is_gone => @is_deleted = true
-    :theirs if @is_deleted => @revert()
+    :theirs if @is_deleted_by_them => @is_deleted_by_me = true
+    :theirs if @is_deleted_by_me => @revert()
     _ if columns.is_empty() => @settle_cells(choice, List.filled_by(@cells.size, column => column))
     else => @settle_cells(choice, columns)
   }
@@ -42,13 +43,13 @@ fn Row.settle_cells(edit self, choice: Choice, columns: [Size]) {
   claim are_cells_settled(old self, self, choice, columns)
 
   for column in columns {
-    if @is_contested(column) { @cells[column].settle(choice) }
+    if @has_known_change(column) { @cells[column].settle(choice) }
   }
 }
 
-// Their value becomes the cell's first value, whichever is chosen.
+// Their value becomes the cell's base, whichever is chosen.
 fn Cell.settle(edit self, choice: Choice) {
-  @seen = @latest
+  @base = @latest
   if choice is :theirs or @typed == @latest { @typed = none }
 }
 
@@ -56,14 +57,13 @@ pub spec fn is_settled(before: Row, after: Row, choice: Choice, columns: [Size])
   if not has_conflict_in(before, columns) { return after == before }
   if is_known_deleted(before) {
     return match choice {
-      :mine => after.id is none
-        and not after.is_deleted
-        and shows(after, before.cells.map(cell => cell.typed else cell.latest))
-      :theirs => after == Row { ..before, is_deleted: true }
+      :mine =>
+        after.id is none and not after.is_deleted_by_me and shows(after, shown_values(before))
+      :theirs => after == Row { ..before, is_deleted_by_me: true }
     }
   }
 
-  if before.is_deleted and choice is :theirs { return is_reverted(before, after) }
+  if before.is_deleted_by_me and choice is :theirs { return is_reverted(before, after) }
 
   are_cells_settled(
     before,
@@ -76,8 +76,8 @@ pub spec fn is_settled(before: Row, after: Row, choice: Choice, columns: [Size])
 // Those of these cells that had a known conflict are settled, and nothing else changes.
 spec fn are_cells_settled(before: Row, after: Row, choice: Choice, columns: [Int]) -> Bool {
   after.id == before.id
-    and after.is_deleted == before.is_deleted
-    and after.is_gone == before.is_gone
+    and after.is_deleted_by_me == before.is_deleted_by_me
+    and after.is_deleted_by_them == before.is_deleted_by_them
     and after.cells.size == before.cells.size
     and every column, was in before.cells {
       if is_known_changed(before, column) and columns.has(column) {
@@ -89,7 +89,7 @@ spec fn are_cells_settled(before: Row, after: Row, choice: Choice, columns: [Int
 }
 
 spec fn is_cell_settled(was: Cell, now: Cell, choice: Choice) -> Bool {
-  now.seen == was.latest
+  now.base == was.latest
     and now.latest == was.latest
     and now.typed == if choice is :mine and was.typed != was.latest { was.typed } else { none }
 }
