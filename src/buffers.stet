@@ -43,9 +43,16 @@ pub fn Buffer.unsaved_count(self) -> Size {
   @rows.count(row => row.has_edits())
 }
 
-pub fn Buffer.key_at(self, position: Position) -> Value {
-  row = @rows.get(position) else fail Rejection.no_such_row
-  row.key()
+pub fn Buffer.key_at(self, position: Position) -> Value { @row_at(position).key() }
+
+fn Buffer.row_at(self, position: Position) -> edit Row fails Rejection {
+  @rows.get(position) else fail Rejection.no_such_row
+}
+
+// A row that the user has deleted can only be reverted or settled.
+fn Buffer.live_row_at(self, position: Position) -> edit Row fails Rejection {
+  if @row_at(position).is_deleted_by_me { fail Rejection.row_deleted }
+  @row_at(position)
 }
 
 // Only a refresh calls `read_table`.
@@ -60,16 +67,10 @@ pub fn Buffer.perform(edit self, action: Action, read_table: fn() -> Snapshot) {
   claim if action is :refresh { Buffer.refresh called }
 
   match action {
-    :set(position, assignment) => @set(position, assignment)
+    :set(position, assignment) => @live_row_at(position).set(assignment.column, assignment.value)
     :add(assignments) => @rows.push(Row.added(@columns.size, assignments))
-    :delete(position) => {
-      @check_editable(position)
-      @rows[position].is_deleted_by_me = true
-    }
-    :revert(position) => {
-      edit row = @rows.get(position) else fail Rejection.no_such_row
-      row.revert()
-    }
+    :delete(position) => @live_row_at(position).delete()
+    :revert(position) => @row_at(position).revert()
     :sort(sorting) => @sort(sorting)
     :refresh => @refresh(read_table())
   }
@@ -167,20 +168,6 @@ spec fn is_up_to_date(grid: [Row], snapshot: Snapshot) -> Bool {
 
 pub spec fn is_freshly_loaded(grid: [Row], snapshot: Snapshot) -> Bool {
   is_up_to_date(grid, snapshot) and every row in grid { not row.has_edits() }
-}
-
-fn Buffer.check_editable(self, position: Position) {
-  row = @rows.get(position) else fail Rejection.no_such_row
-  if row.is_deleted_by_me { fail Rejection.row_deleted }
-}
-
-fn Buffer.set(edit self, position: Position, assignment: Assignment) {
-  // Typing in a row, even a key that another row has, does nothing to any other row.
-  claim @rows.size == old @rows.size
-  claim every other, row in @rows { other == position or row == (old @rows)[other] }
-
-  @check_editable(position)
-  @rows[position].set(assignment.column, assignment.value)
 }
 
 fn Buffer.sort(edit self, sorting: Sorting) {

@@ -122,6 +122,8 @@ pub spec fn is_typed_in(before: Row, after: Row, column: Int, value: Value) -> B
     and every other, cell in after.cells { other == column or cell == before.cells[other] }
 }
 
+pub fn Row.delete(edit self) { @is_deleted_by_me = true }
+
 // Drops the row's edits. An added row has nothing to go back to, so it's deleted.
 pub fn Row.revert(edit self) {
   claim is_reverted(old self, self)
