@@ -160,81 +160,67 @@ fn broken_constraints(columns: Columns, snapshot: Snapshot, changes: [Change]) -
     }
   }
 
-  var holder_counts = Map<Slot, Int>()
-  for _, values in snapshot {
-    invariant every slot: Slot {
-      count_in(holder_counts, slot)
-        == holder_count(columns, start[..start.size - _rest.size()], slot)
-    }
-
-    adjust_counts(edit holder_counts, columns, values, 1)
-  }
-
-  for at, change in changes {
-    invariant every slot: Slot {
-      count_in(holder_counts, slot)
-        == holder_count(columns, start, slot) - leaving_count(columns, changes[..at], slot)
-    }
-
-    if change is :update(before, _) | :delete(before) {
-      adjust_counts(edit holder_counts, columns, before, -1)
-    }
-  }
-
-  spec staying = holder_counts
+  var counts = staying_counts(columns, snapshot, changes)
+  spec staying = counts
   var conflicts = List<Conflict>()
   for at, change in changes {
-    invariant has_found(conflicts, changes[..at], staying, holder_counts)
-    invariant every slot: Slot {
-      count_in(holder_counts, slot)
-        == count_in(staying, slot) + arriving_count(columns, changes[..at], slot)
-    }
+    invariant has_arrived(columns, changes[..at], staying, counts)
+    invariant has_found(conflicts, changes[..at], staying, counts)
 
     if change is :update(_, after) | :insert(after) {
       if after[key_column] is :null { conflicts.push(:null_key(after)) }
-      spec earlier = holder_counts
       slots = slots_of(columns, after)
-      for done, slot in slots {
-        invariant has_found(conflicts, changes[..at + 1], staying, holder_counts)
-        invariant every other: Slot {
-          count_in(holder_counts, other) == count_in(earlier, other) + Int(slots[..done].has(other))
-        }
+      adjust_counts(edit counts, slots, 1)
 
-        holder_counts.increment(slot)
-        if holder_counts[slot] == 2 { conflicts.push(:duplicate(slot)) }
-      }
+      // The counts only rise now, so a slot's is 2 just once, however many more rows want it.
+      for slot in slots.filter(slot => counts[slot] == 2) { conflicts.push(:duplicate(slot)) }
     }
   }
 
   proof if is_legal(columns, start) and can_be_made(start, changes) {
-    prove every conflict: Conflict {
-      conflicts.has(conflict) == is_fault_of(columns, outcome(start, changes), conflict)
-    } by {
-      if conflict is :duplicate(slot) {
-        holders_add_up(columns, start, changes, slot)
-        two_holders(columns, start, slot)
-      }
-
-      if conflict is :null_key(row) and cell_of(row, key_column) is :null {
-        outcome_has(start, changes, row)
-      }
-    }
+    finds_every_fault(columns, start, changes, staying, counts, conflicts)
   }
 
   conflicts
 }
 
-fn adjust_counts(edit counts: Map<Slot, Int>, columns: Columns, values: [Value], amount: Int) {
-  claim every slot: Slot {
-    count_in(counts, slot)
-      == count_in(old counts, slot) + if holds(columns, values, slot) { amount } else { 0 }
+// How many rows hold each slot once every updated or deleted row has left. They all leave before
+// any arrives, or a value that passes from one row to another could be counted as a duplicate.
+fn staying_counts(columns: Columns, snapshot: Snapshot, changes: [Change]) -> Map<Slot, Int> {
+  claim has_left(columns, contents_of(snapshot), changes, result)
+
+  var counts = stored_counts(columns, snapshot)
+  for at, change in changes {
+    invariant has_left(columns, contents_of(snapshot), changes[..at], counts)
+
+    if change is :update(before, _) | :delete(before) {
+      adjust_counts(edit counts, slots_of(columns, before), -1)
+    }
   }
 
-  slots = slots_of(columns, values)
-  for done, slot in slots {
-    invariant every other: Slot {
-      count_in(counts, other)
-        == count_in(old counts, other) + if slots[..done].has(other) { amount } else { 0 }
+  counts
+}
+
+fn stored_counts(columns: Columns, snapshot: Snapshot) -> Map<Slot, Int> {
+  spec start = contents_of(snapshot)
+  claim counts_holders(columns, start, result)
+
+  var counts = Map<Slot, Int>()
+  for _, values in snapshot {
+    invariant counts_holders(columns, start[..start.size - _rest.size()], counts)
+
+    adjust_counts(edit counts, slots_of(columns, values), 1)
+  }
+
+  counts
+}
+
+fn adjust_counts(edit counts: Map<Slot, Int>, slots: [Slot], amount: Int) {
+  claim if slots.all_distinct(slot => slot) { is_adjusted(old counts, counts, slots, amount) }
+
+  for at, slot in slots {
+    invariant if slots.all_distinct(each => each) {
+      is_adjusted(old counts, counts, slots[..at], amount)
     }
 
     counts.get_or_insert(slot, 0) += amount

@@ -11,6 +11,44 @@ spec fn arriving_count(columns: Columns, changes: [Change], slot: Slot) -> Int {
   changes.count(change => holds(columns, row_after(change), slot))
 }
 
+spec fn is_adjusted(
+  before: Map<Slot, Int>,
+  after: Map<Slot, Int>,
+  slots: [Slot],
+  amount: Int,
+) -> Bool {
+  every slot: Slot {
+    count_in(after, slot) == count_in(before, slot) + if slots.has(slot) { amount } else { 0 }
+  }
+}
+
+spec fn counts_holders(columns: Columns, rows: Contents, counts: Map<Slot, Int>) -> Bool {
+  every slot: Slot { count_in(counts, slot) == holder_count(columns, rows, slot) }
+}
+
+spec fn has_left(
+  columns: Columns,
+  start: Contents,
+  changes: [Change],
+  counts: Map<Slot, Int>,
+) -> Bool {
+  every slot: Slot {
+    count_in(counts, slot)
+      == holder_count(columns, start, slot) - leaving_count(columns, changes, slot)
+  }
+}
+
+spec fn has_arrived(
+  columns: Columns,
+  changes: [Change],
+  staying: Map<Slot, Int>,
+  counts: Map<Slot, Int>,
+) -> Bool {
+  every slot: Slot {
+    count_in(counts, slot) == count_in(staying, slot) + arriving_count(columns, changes, slot)
+  }
+}
+
 // What has been found, once the changes in `keyed` have had their keys checked. `staying` counts
 // the holders that no change touches.
 spec fn has_found(
@@ -25,6 +63,31 @@ spec fn has_found(
       :null_key(row) => cell_of(row, key_column) is :null
         and any change in keyed { row_after(change) == row }
       :interference(_) => false
+    }
+  }
+}
+
+proof fn finds_every_fault(
+  columns: Columns,
+  start: Contents,
+  changes: [Change],
+  staying: Map<Slot, Int>,
+  counts: Map<Slot, Int>,
+  conflicts: [Conflict],
+) {
+  require is_legal(columns, start), can_be_made(start, changes)
+  require has_left(columns, start, changes, staying), has_arrived(columns, changes, staying, counts)
+  require has_found(conflicts, changes, staying, counts)
+  claim every conflict: Conflict {
+    conflicts.has(conflict) == is_fault_of(columns, outcome(start, changes), conflict)
+  } by {
+    if conflict is :duplicate(slot) {
+      holders_add_up(columns, start, changes, slot)
+      two_holders(columns, start, slot)
+    }
+
+    if conflict is :null_key(row) and cell_of(row, key_column) is :null {
+      outcome_has(start, changes, row)
     }
   }
 }
