@@ -1,10 +1,10 @@
 // Puts a comparison into words. Values are written as a session file would give them.
-import json
 import unicode
 import ./comparing { Comparison, Difference, Event, Obstacle, OldSave, Side }
 import ./grids { ShownRow }
 import ./legacy { Violation }
 import ./saving { Conflict, Plan }
+import ./spelling { value_text }
 import ./tables { Assignment, Column, Value, Write, key_column }
 
 pub fn render(columns: [Column], comparison: Comparison) -> Text {
@@ -169,32 +169,3 @@ fn cells_text(columns: [Column], cells: [Assignment]) -> Text {
 fn key_text(columns: [Column], key: Value) -> Text { cell_text(columns[key_column], key) }
 
 fn cell_text(column: Column, value: Value) -> Text { "{column.name}={value_text(value)}" }
-
-fn value_text(value: Value) -> Text {
-  match value {
-    :null => "null"
-    :number(number) => "{number}"
-    :text(text) => quote(text)
-  }
-}
-
-// JSON leaves some characters as they are that a terminal would act on, so those are escaped too.
-fn quote(text: Str) -> Text {
-  var quoted = ""
-  for char in json.quote(text).chars {
-    if char.is_unsafe_to_print() {
-      quoted.add(json_escape(Int(char)))
-    } else {
-      quoted.push_char(char)
-    }
-  }
-
-  quoted
-}
-
-// A character that doesn't fit in four hex digits is written as a surrogate pair.
-fn json_escape(code: Int) -> Text {
-  if code <= 0xffff { return "\\u{code.hex(4)}" }
-  offset = code - 0x10000
-  json_escape(0xd800 + offset / 0x400) + json_escape(0xdc00 + offset % 0x400)
-}

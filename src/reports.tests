@@ -123,9 +123,6 @@ test "wherever a session ends, the rows left unsaved are those that show marks" 
   }
 }
 
-expect quote("é\x1b\u{9b}\u{202e}") == `"é\u001b\u009b\u202e"`
-expect quote("\u{10fe80}") == `"\udbff\ude80"`
-
 test "a printed write reads back the same" (key: Value, name: Value) {
   columns = sessions.parse("columns id name").columns
   write = Write.insert([key, name])

@@ -2,6 +2,7 @@
 import json
 import scan { Scanner }
 import ./grids { Action, Choice, Position, Settlement, Sorting }
+import ./spelling { read_bare, read_quoted, separator_ending }
 import ./tables { Assignment, Column, Columns, Value, Write, key_column }
 
 pub type Command = action(Action) | settle(Settlement) | other(Write) | save | show
@@ -213,69 +214,11 @@ fn LineReader.row(edit self, width: Size) -> List<Value> {
 }
 
 fn LineReader.value(edit self) -> Value {
-  if @scanner.skip_to_token() == '"' { return :text(@quoted()) }
+  if @scanner.skip_to_token() == '"' {
+    return read_quoted(edit @scanner) catch e { fail @mistake(e.message) }
+  }
+
   word = @word()
   if word.is_empty() { fail @mistake("expected a value") }
-  @bare_value(word)
-}
-
-fn LineReader.bare_value(self, word: Str) -> Value {
-  // What's accepted is just what was typed.
-  claim if succeeds {
-    match result {
-      :null => word == "null"
-      :number(number) => word == "{number}"
-      :text(text) => word == text
-    }
-  }
-
-  // Every number that a report can print is accepted.
-  claim every number: Int {
-    if word == "{number}" { succeeds and result == :number(number) }
-  }
-
-  if word == "null" { return :null }
-  if sql_habit(word) is some(message) { fail @mistake(message) }
-
-  digits = word.trim_prefix("-")
-  if digits.is_empty() or not digits.bytes.all(byte => byte.is_digit()) { return :text(word) }
-  number = word.to_int() else fail @mistake("{word} doesn't fit in 64 bits, so quote it as text")
-  if word != "{number}" {
-    fail @mistake("{word} isn't how a number is written, so write {number}, or \"{word}\" for text")
-  }
-
-  :number(number)
-}
-
-// Says what to write in place of a bare word that SQL would read as something other than its text.
-fn sql_habit(word: Str) -> Text? {
-  if word.starts_with("'") {
-    "{word} begins with a single quote, so put the text in double quotes"
-  } else if separator_ending(word) is some(separator) {
-    "{word} ends with {separator}, so leave that out, or write {json.quote(word)} for text"
-  } else if word.bytes.equals_no_case_ascii("null") {
-    "{word} has capitals, so write null, or {json.quote(word)} for text"
-  } else {
-    none
-  }
-}
-
-fn separator_ending(word: Str) -> Str? {
-  match word.bytes.last() {
-    some(',') => "a comma"
-    some(';') => "a semicolon"
-    else => none
-  }
-}
-
-fn LineReader.quoted(edit self) -> Text {
-  start = @scanner.offset()
-  _ = @scanner.next()
-  while @scanner.next() is some(char) and char != '"' {
-    if char == '\\' { _ = @scanner.next() }
-  }
-
-  source = @scanner.text_since(start)
-  if json.has_lone_surrogate(source) { fail @mistake("quoted text has half of a surrogate pair") }
-  json.try_decode<Text>(source) else fail @mistake("quoted text has to be a JSON string")
+  read_bare(word) catch e { fail @mistake(e.message) }
 }
