@@ -56,7 +56,11 @@ fn Draft.read(edit self, edit reader: LineReader) {
   }
 }
 
-type LineReader { line: Int, scanner: Scanner }
+type LineReader {
+  line: Int,
+  scanner: Scanner,
+  listed: Set<Text> = Set(),  // The columns in the line's list so far. No line has two lists.
+}
 
 const word_ends = ascii_set(" \t=\"")
 
@@ -74,6 +78,11 @@ fn LineReader.word(edit self) -> Text {
   }
 
   word
+}
+
+fn LineReader.list_once(edit self, name: Str) {
+  if @listed.has(name) { fail @mistake("{name} is named twice") }
+  @listed.add(name)
 }
 
 fn LineReader.command(edit self, word: Str, columns: [Column]) -> Command {
@@ -103,7 +112,7 @@ fn LineReader.settlement(edit self, choice: Choice, columns: [Column]) -> Settle
   var named = List<Size>()
   while @has_more() {
     column = @column(columns)
-    if named.has(column) { fail @mistake("{columns[column].name} is named twice") }
+    @list_once(columns[column].name)
     named.push(column)
   }
 
@@ -139,7 +148,7 @@ fn LineReader.new_columns(edit self) -> List<Column> {
       fail @mistake("{name} ends with {separator}, so leave that out of the column's name")
     }
 
-    if columns.any(column => column.name == name) { fail @mistake("{name} is named twice") }
+    @list_once(name)
     columns.push(Column { name, is_unique: columns.size == key_column })
   }
 
@@ -187,10 +196,7 @@ fn LineReader.assignments(edit self, columns: [Column]) -> List<Assignment> {
   var assignments = List<Assignment>()
   while @has_more() {
     assignment = @assignment(columns)
-    if assignments.any(earlier => earlier.column == assignment.column) {
-      fail @mistake("{columns[assignment.column].name} is named twice")
-    }
-
+    @list_once(columns[assignment.column].name)
     assignments.push(assignment)
   }
 

@@ -76,6 +76,9 @@ test mistake_in {
   "set #1 name="                => "2: expected a value"
   "add name= id=1"              => "2: expected a column's name"
   "add id=1 id=2"               => "2: id is named twice"
+  "add id=1 id="                => "2: expected a value"
+  "other update id=1 set id=2"  => "none"
+  "unique name name"            => "none"
   "sort id down"                => "2: expected asc or desc"
   "keep"                        => "2: expected a row of the grid, such as #1, or all"
   "take name"                   => "2: expected a row of the grid, such as #1, or all"
