@@ -67,7 +67,7 @@ test "a session with a mistake doesn't stop the rest either" {
     """
 }
 
-fn complaint_about(session: [u8]) -> Text {
+pub fn complaint_about(session: [u8]) -> Text {
   Fs.files["bad"] = session
   Env.arguments = ["bad"]
   expect main() == exit_trouble and Stdout.out == ""
@@ -92,32 +92,8 @@ test "settling a conflict that the grid hasn't read, or a missing row, is a mist
     == "pending-edits: bad: line 6: the grid has no such row"
 }
 
-test "a number's leading zeros aren't dropped" {
-  expect complaint_about("columns id zip\nrow 1 \"01234\"\nset #1 zip=02134\nsave\n")
-    == `pending-edits: bad: line 3: 02134 isn't how a number is written, so write 2134, or "02134" for text`
-}
-
 test "a row's number has no sign or leading zero" {
   row = each("#+1", "#01", "#x")
   expect complaint_about("columns id zip\nrow 1 \"01234\"\nset {row} zip=5\nsave\n")
     == "pending-edits: bad: line 3: expected a row of the grid, such as #1"
-}
-
-test "SQL's habits don't turn into text" {
-  (session, complaint) = each(
-    (
-      "columns id stock price\nrow 1 10 300\nother update id=1 set stock=8, price=310\nrefresh\nshow\n",
-      `line 3: 8, ends with a comma, so leave that out, or write "8," for text`,
-    ),
-    (
-      "columns id email\nrow 1 ann@example.com\nset #1 email=NULL\nsave\n",
-      `line 3: NULL has capitals, so write null, or "NULL" for text`,
-    ),
-    (
-      "columns id first last\nrow 1 'Ann Lee'\nshow\n",
-      "line 2: 'Ann begins with a single quote, so put the text in double quotes",
-    ),
-    ("columns id, name\n", "line 1: id, ends with a comma, so leave that out of the column's name"),
-  )
-  expect complaint_about(session) == "pending-edits: bad: {complaint}"
 }

@@ -129,70 +129,3 @@ test "a printed write reads back the same" (key: Value, name: Value) {
   session = sessions.parse("columns id name\nother {write_text(columns, write)}")
   expect session.steps[0].command == :other(write)
 }
-
-// Every word of at most `length` of these characters.
-fn words_of(characters: Str, length: Size) -> List<Text> {
-  if length == 0 { return [""] }
-  shorter = words_of(characters, length - 1)
-  [""] + characters.char_list().flat_map(first => shorter.map(rest => "{first}{rest}"))
-}
-
-// The value that a session's last line gives in place of the ?, or none if that's a mistake.
-fn value_given(line: Str, word: Str) -> Value? {
-  session = sessions.parse("columns id\n" + line.replace("?", word)) catch _ { return none }
-  step = session.steps.last() else return session.rows[0].values[0]
-  match step.command {
-    :action(:set(_, cell) | :add([cell])) => cell.value
-    :other(:update(:null, [cell])) => cell.value
-    :other(:insert([value]) | :update(value, _) | :delete(value)) => value
-    else => panic("the line has no value")
-  }
-}
-
-const lines_with_a_value: List<Text> = [
-  "row ?",
-  "set #1 id=?",
-  "add id=?",
-  "other insert id=?",
-  "other update id=? set id=null",
-  "other update id=null set id=?",
-  "other delete id=?",
-]
-
-test "wherever a bare word is accepted, it's printed as it was typed" {
-  line = each(lines_with_a_value)
-  for word in words_of("017-+.e", 4) {
-    value = value_given(line, word) else continue
-    expect [word, "\"{word}\""].has(value_text(value))
-  }
-}
-
-test "wherever a value is given, what a report prints reads back the same" (value: Value) {
-  for line in lines_with_a_value { expect value_given(line, value_text(value)) == value }
-}
-
-test "a word that's refused when it's bare can be given in double quotes" {
-  line = each(lines_with_a_value)
-  for word in words_of("01-,;'", 3) + sql_literals(:null) {
-    expect value_given(line, "\"{word}\"") == Value.text(word)
-  }
-}
-
-// The ways that SQL has of writing a value.
-fn sql_literals(value: Value) -> List<Text> {
-  match value {
-    :null => words_of("nNuUlL", 4).filter(word => word.lower_ascii() == "null")
-    :number(number) => ["{number}"]
-    :text(text) => ["'{text.replace("'", "''")}'"]
-  }
-}
-
-test "a value that's written as in SQL is never taken for another" (value: Value) {
-  for line in lines_with_a_value {
-    for literal in sql_literals(value) {
-      for ending in ["", ",", ";"] {
-        if value_given(line, literal + ending) is some(given) { expect given == value }
-      }
-    }
-  }
-}

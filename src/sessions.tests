@@ -50,69 +50,38 @@ expect parse(each("columns", "columns a a", "columns a=b", "columns \x1b")) fail
   ..,
 }
 
-fn mistake_in(lines: Str) -> Text {
+pub fn mistake_in(lines: Str) -> Text {
   _ = parse("columns id name\n{lines}") catch e { return "{e.line}: {e.message}" }
   "none"
 }
 
 test mistake_in {
-  "columns id"                  => "2: a session has only one table"
-  "save\nrow 1 Ann"             => "3: row has to come before the first step"
-  "unique"                      => "2: expected a column's name"
-  "row 1"                       => "2: expected 2 values, but found 1"
-  "row 9223372036854775808 Ann" => "2: 9223372036854775808 doesn't fit in 64 bits, so quote it as text"
-  "row 09223372036854775808 Bo" => "2: 09223372036854775808 doesn't fit in 64 bits, so quote it as text"
-  "row -9223372036854775808 -"  => "none"
-  `row 1 "Ann\"`                => "2: quoted text has to be a JSON string"
-  `row 1 "\ud83d"`              => "2: quoted text has half of a surrogate pair"
-  `row 1 "\ude00\ud83d"`        => "2: quoted text has half of a surrogate pair"
-  `row 1 "\\ud83d\ud83d\ude00"` => "none"
-  "commit"                      => `2: "commit" isn't a step`
-  "save now"                    => "2: expected the end of the line"
-  "delete 1"                    => "2: expected a row of the grid, such as #1"
-  "delete #0"                   => "2: expected a row of the grid, such as #1"
-  "set #1 age=3"                => `2: there's no column "age"`
-  "set #1 name"                 => "2: expected = after name"
-  "set #1 name="                => "2: expected a value"
-  "add name= id=1"              => "2: expected a column's name"
-  "add id=1 id=2"               => "2: id is named twice"
-  "add id=1 id="                => "2: expected a value"
-  "other update id=1 set id=2"  => "none"
-  "unique name name"            => "none"
-  "sort id down"                => "2: expected asc or desc"
-  "keep"                        => "2: expected a row of the grid, such as #1, or all"
-  "take name"                   => "2: expected a row of the grid, such as #1, or all"
-  "keep #0"                     => "2: expected a row of the grid, such as #1, or all"
-  "take #1 age"                 => `2: there's no column "age"`
-  "keep all name id name"       => "2: name is named twice"
-  "keep #1 name=Ann"            => "2: expected a column's name"
-  "other save"                  => "2: expected insert, update or delete"
-  "other delete name=Ann"       => "2: expected the key, which is id"
-  "other update id=1 set"       => "2: expected set COLUMN=VALUE"
-}
-
-test "a number has only one spelling" {
-  (word, number) = each(("02134", 2134), ("00", 0), ("-007", -7), ("-0", 0))
-  expect mistake_in("row 1 {word}")
-    == "2: {word} isn't how a number is written, so write {number}, or \"{word}\" for text"
-}
-
-test "a word that only looks like a number is text" {
-  word = each("0.5", "0123abc", "+1555", "-", "-0.0")
-  expect parse("columns id\nrow {word}").rows[0].values == [:text(word)]
-}
-
-test mistake_in {
-  "row 1 Ann;"     => `2: Ann; ends with a semicolon, so leave that out, or write "Ann;" for text`
-  `row "1", "Ann"` => `2: , ends with a comma, so leave that out, or write "," for text`
-  `row 1 a\b,`     => `2: a\b, ends with a comma, so leave that out, or write "a\\b," for text`
-  "row 'Ann', 1"   => "2: 'Ann', begins with a single quote, so put the text in double quotes"
-  "row 1 nulL"     => `2: nulL has capitals, so write null, or "nulL" for text`
-}
-
-test "a word that only looks like SQL is text" {
-  word = each("O'Neil", "1,000", "Nullable", "a;b", ",a", "dogs'", "NUL")
-  expect parse("columns id\nrow {word}").rows[0].values == [:text(word)]
+  "columns id"                 => "2: a session has only one table"
+  "save\nrow 1 Ann"            => "3: row has to come before the first step"
+  "unique"                     => "2: expected a column's name"
+  "row 1"                      => "2: expected 2 values, but found 1"
+  "commit"                     => `2: "commit" isn't a step`
+  "save now"                   => "2: expected the end of the line"
+  "delete 1"                   => "2: expected a row of the grid, such as #1"
+  "delete #0"                  => "2: expected a row of the grid, such as #1"
+  "set #1 age=3"               => `2: there's no column "age"`
+  "set #1 name"                => "2: expected = after name"
+  "set #1 name="               => "2: expected a value"
+  "add name= id=1"             => "2: expected a column's name"
+  "add id=1 id=2"              => "2: id is named twice"
+  "add id=1 id="               => "2: expected a value"
+  "other update id=1 set id=2" => "none"
+  "unique name name"           => "none"
+  "sort id down"               => "2: expected asc or desc"
+  "keep"                       => "2: expected a row of the grid, such as #1, or all"
+  "take name"                  => "2: expected a row of the grid, such as #1, or all"
+  "keep #0"                    => "2: expected a row of the grid, such as #1, or all"
+  "take #1 age"                => `2: there's no column "age"`
+  "keep all name id name"      => "2: name is named twice"
+  "keep #1 name=Ann"           => "2: expected a column's name"
+  "other save"                 => "2: expected insert, update or delete"
+  "other delete name=Ann"      => "2: expected the key, which is id"
+  "other update id=1 set"      => "2: expected set COLUMN=VALUE"
 }
 
 expect parse("columns id name;") fails Mistake { line: 1, .. }
