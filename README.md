@@ -177,13 +177,13 @@ of the wrong width.
 - Whole sessions of the new buffer on the real table, including that a refresh reads that table, the
   grid's order, the values, states and marks that it shows, how many times each conflict is listed,
   and that nothing panics. They're compared with a plain model too, with up to five unique columns
-  (src/model.tests).
+  (src/trials.tests).
 - Passing each line of a session to both sides, and reading their final tables
   (src/comparing.tests).
 - That edits are combined. A changed row gets one write, or two if it's in a cycle, and they name
-  only the cells that change (src/model.tests). A single cycle needs just one extra write.
+  only the cells that change (src/trials.tests). A single cycle needs just one extra write.
 - Which temporary numbers and text are chosen. Random saves, and every rearrangement of two unique
-  columns in four rows, are compared with a plain model (src/model.tests).
+  columns in four rows, are compared with a plain model (src/trials.tests).
 - That numbers take no more writes than text (11), and in the same order. The order is settled
   before any temporary value is chosen (src/ordering.tests).
 - That SQL's habits are refused, that any text can be quoted, and that printed values read back

@@ -2,8 +2,9 @@
 import ./fixtures {
   ann, bo, contents, cy, email_column, id_column, people_columns, person, table_of, update,
 }
-import ./model { by_tag, check_combined, check_temporaries, rows_updated }
+import ./model { by_tag }
 import ./tables { snapshot_of }
+import ./write_checks { check_combined, check_temporaries, rows_updated }
 
 // Orders the changes, and checks that the table takes the writes.
 fn writes_for(start: [List<Value>], changes: [Change]) -> List<Write> {
