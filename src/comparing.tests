@@ -1,41 +1,34 @@
 import random
-import ./fixtures { ann, bo, contents, cy, people_columns, person, table_of }
-import ./grids { Choice, Settlement }
-import ./old_model { OldModel, any_command, failure_of, few_values, starting_rows }
-import ./sessions { StartingRow, Step }
+import ./fixtures { contents, failure_of, people_columns, table_of }
+import ./old_model { OldModel }
+import ./sample_sessions { any_command, few_values, random_session, starting_rows, two_row_session }
+import ./sessions { Step }
 
-fn compare_steps(steps: [Str]) -> Comparison {
-  header = "columns id email name\nrow 1 ann@x Ann\nrow 2 bo@x Bo\n"
-  compare(sessions.parse(header + steps.join("\n")))
-}
+fn named(id: Int, name: Str) -> List<Value> { [:number(id), :text(name)] }
 
 test "rows that differ, or that only one table has, are reported in the order of their keys" {
   steps = [
     "set #2 name=Mine",
     "delete #1",
-    "add id=3 email=cy@x name=Cy",
+    "add id=3 name=Cy",
     "other update id=2 set name=Theirs",
     "save",
   ]
-  expect compare_steps(steps).differences == [
-    Difference { key: :number(1), old_row: none, new_row: ann },
-    Difference {
-      key: :number(2),
-      old_row: person(2, "bo@x", "Mine"),
-      new_row: person(2, "bo@x", "Theirs"),
-    },
-    Difference { key: :number(3), old_row: cy, new_row: none },
+  expect compare(two_row_session(steps)).differences == [
+    Difference { key: :number(1), old_row: none, new_row: named(1, "Ann") },
+    Difference { key: :number(2), old_row: named(2, "Mine"), new_row: named(2, "Theirs") },
+    Difference { key: :number(3), old_row: named(3, "Cy"), new_row: none },
   ]
 }
 
 test "edits that aren't saved reach neither table" {
-  expect compare_steps(["set #1 id=2", "set #2 id=1"])
+  expect compare(two_row_session(["set #1 id=2", "set #2 id=1"]))
     == Comparison { events: [], old_unsaved: 2, new_unsaved: 2, differences: [] }
 }
 
 test "a step that only one side can take is skipped on the other" {
   steps = ["set #1 id=2", "delete #2", "save", "revert #2", "other insert id=1"]
-  expect compare_steps(steps).events[1..] == [
+  expect compare(two_row_session(steps)).events[1..] == [
     (7, :skipped(:new_side, :grid(:no_such_row))),
     (8, :skipped(:old_side, :constraint(:duplicate(0, :number(1))))),
   ]
@@ -43,24 +36,23 @@ test "a step that only one side can take is skipped on the other" {
 
 test "an action on rows with different keys is pointed out" {
   steps = ["set #1 name=Anna", "other update id=1 set id=9", "refresh", "delete #1"]
-  expect compare_steps(steps).events == [(7, :keys_differ(0, :number(1), :number(2)))]
+  expect compare(two_row_session(steps)).events == [(7, :keys_differ(0, :number(1), :number(2)))]
 }
 
 test "settling is skipped on the old side, even where the grids' keys differ" {
   steps = ["set #1 name=Anna", "other update id=1 set id=0 name=Annie", "save"]
-  expect compare_steps(steps + [each("keep #1", "take #1")]).events[1..]
+  expect compare(two_row_session(steps + [each("keep #1", "take #1")])).events[1..]
     == [(7, :skipped(:old_side, :cannot_settle))]
 }
 
 test "a line that neither side can carry out stops the session" {
-  expect compare_steps(["delete #3"]) fails ImpossibleLine {
+  expect compare(two_row_session(["delete #3"])) fails ImpossibleLine {
     line: 4,
     obstacle: :grid(:no_such_row),
   }
 
-  expect compare_steps([
-    each("row 1 x X", "row null x X", "other delete id=7"),
-  ]) fails ImpossibleLine { line: 4, obstacle: :constraint(_) }
+  step = each("row 1 X", "row null X", "other delete id=7")
+  expect compare(two_row_session([step])) fails ImpossibleLine { line: 4, obstacle: :constraint(_) }
 }
 
 // A line that can leave a deleted row in the grid ends with a save, so that any line may follow it.
@@ -83,7 +75,7 @@ test "with nobody else writing, whatever the old buffer can save ends the same" 
   var steps = List<Str>()
   for line in lines {
     steps.push(line.text)
-    comparison = compare_steps(steps + ["save"])
+    comparison = compare(two_row_session(steps + ["save"]))
     is_refused =
       comparison.events.any(((_, event)) => event is :saved(OldSave { refusal: some(_), .. }, _))
     if is_refused { return }
@@ -148,14 +140,6 @@ fn Sides.differences(self) -> List<Difference> {
     .filter(pair => pair.old_row != pair.new_row)
 }
 
-fn any_settlement(edit rng: random.Rng) -> Settlement {
-  Settlement {
-    choice: Choice.all[rng.below(2)],
-    position: if rng.below(2) == 0 { some(rng.below(5)) } else { none },
-    columns: List.filled_by(rng.below(2), _ => rng.below(people_columns.size)),
-  }
-}
-
 test "a random session's comparison has just what its two sides did" (seed: u32) {
   set_time_limit(120s)
   old_table = table_of(starting_rows)
@@ -164,20 +148,14 @@ test "a random session's comparison has just what its two sides did" (seed: u32)
   buffer = Buffer.open(people_columns, snapshot_of(new_table.rows()))
   var sides = Sides { old_table, model, new_table, buffer }, rng = random.new(seed)
   var steps = List<Step>(), events = List<(Int, Event)>()
-  for line in 1..=50 {
-    command: Command = if line % 5 == 0 {
-      :settle(any_settlement(edit rng))
-    } else {
-      any_command(edit rng)
-    }
-
+  for line in 1..=60 {
+    command = any_command(edit rng)
     happened = sides.events_of(command) else continue
     steps.push(Step { line, command })
     for event in happened { events.push((line, event)) }
   }
 
-  rows = starting_rows.map(values => StartingRow { line: 0, values })
-  expect compare(Session { columns: people_columns, rows, steps }) == Comparison {
+  expect compare(random_session(steps)) == Comparison {
     events,
     old_unsaved: sides.model.shown().count(row => row.state is not :unchanged),
     new_unsaved: sides.buffer.shown().count(row => row.state is not :unchanged),

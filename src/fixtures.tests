@@ -1,4 +1,4 @@
-// The small table that most tests start from.
+// The small table that most tests start from, and helpers that they share.
 import ./buffers { Buffer }
 import ./grids { Action }
 import ./legacy { Table }
@@ -46,4 +46,9 @@ pub fn buffer_after(actions: [Action], people: Table) -> Buffer {
   var buffer = Buffer.open(people_columns, snapshot_of(people.rows()))
   for action in actions { buffer.perform(action, () => snapshot_of(people.rows())) }
   buffer
+}
+
+pub fn failure_of<E>(attempt: fn() fails E) -> E? {
+  attempt() catch e { return e }
+  none
 }

@@ -3,11 +3,11 @@
 // The model keeps one log, and works out each row's state from that. It saves to a Go table of
 // its own, which replaying.tests checks.
 import random
-import ./fixtures { people_columns, table_of }
+import ./fixtures { failure_of, people_columns, table_of }
 import ./grids { Action, Position, Rejection, ShownRow, Sorting }
 import ./legacy { OldBuffer, Refusal, Table }
-import ./sessions { Command }
-import ./tables { Assignment, Value, Write, key_column }
+import ./sample_sessions { any_command, starting_rows }
+import ./tables { Value, Write, key_column }
 
 const width = people_columns.size
 
@@ -117,58 +117,17 @@ pub fn OldModel.save(edit self, edit target: Table) {
   @refresh(target)
 }
 
-// There are few values, so that rows often want the same one. They're in sorted order.
-pub const few_values: List<Value> = [
-  :null,
-  :number(0),
-  :number(1),
-  :number(2),
-  :text("1"),
-  :text("~1"),
-]
-
-pub const starting_rows = few_values[1..5].map(value => List.filled(width, value))
-
-fn any_value(edit rng: random.Rng) -> Value { few_values[rng.below(few_values.size)] }
-
-fn any_assignment(edit rng: random.Rng) -> Assignment {
-  Assignment { column: rng.below(width), value: any_value(edit rng) }
-}
-
-// It may name a row that's missing or deleted, or be a write that the table refuses.
-pub fn any_command(edit rng: random.Rng) -> Command {
-  position = rng.below(5)
-  match rng.below(24) {
-    0..=3 => :action(:set(position, any_assignment(edit rng)))
-    4 => :action(:add(List.filled_by(rng.below(5), _ => any_assignment(edit rng))))
-    5 => :action(:delete(position))
-    6..=9 => :action(:revert(position))
-    10 => :action(:sort(Sorting { column: rng.below(width), is_descending: rng.below(2) == 0 }))
-    11 | 12 => :action(:refresh)
-    13 => :other(:delete(any_value(edit rng)))
-    14 | 15 => :other(:insert(List.filled_by(width, _ => any_value(edit rng))))
-    16..=19 => :other(:update(any_value(edit rng), [any_assignment(edit rng)]))
-    20 => :show
-    else => :save
-  }
-}
-
-pub fn failure_of<E>(attempt: fn() fails E) -> E? {
-  attempt() catch e { return e }
-  none
-}
-
 test "the old buffer agrees with a plain model while someone else writes" (seed: u32) {
   set_time_limit(120s)
   for session in 0..3 {
     var rng = random.new(Int(seed) * 3 + session)
     var people = table_of(starting_rows), model_people = table_of(starting_rows)
     var buffer = OldBuffer.open(people), model = OldModel.open(model_people)
-    for _ in 0..40 {
+    for _ in 0..60 {
       match any_command(edit rng) {
         :action(action) => expect failure_of(() => buffer.perform(action, people))
           == failure_of(() => model.perform(action, model_people))
-        :settle(_) => panic("any_command gives only what the old buffer can be asked to do")
+        :settle(_) => continue  // The old buffer is never asked to settle.
         :other(write) => expect failure_of(() => people.apply([write]))
           == failure_of(() => model_people.apply([write]))
         :save => expect failure_of(() => buffer.save(edit people))

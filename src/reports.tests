@@ -1,11 +1,8 @@
 import random
-import ./fixtures { people_columns }
-import ./grids { Choice, Settlement }
-import ./old_model { any_command, starting_rows }
-import ./sessions { Command, Session, StartingRow, Step }
+import ./sample_sessions { any_command, random_session, two_row_session }
+import ./sessions { Session, Step }
 
-fn report_on(steps: [Str]) -> List<Text> {
-  session = sessions.parse("columns id name\nrow 1 Ann\nrow 2 Bo\n" + steps.join("\n"))
+fn report_on(session: Session) -> List<Text> {
   render(session.columns, comparing.compare(session)).lines().map(line => copy line)
 }
 
@@ -19,7 +16,7 @@ test "each kind of conflict is put into words" {
     "other delete id=2",
     "save",
   ]
-  expect report_on(steps) == [
+  expect report_on(two_row_session(steps)) == [
     `line 10: save`,
     `  old: refused, nothing written`,
     `    update id=1 set name="A"`,
@@ -48,7 +45,7 @@ test "known conflicts are shown after their row's state, and duplicates aren't" 
     "refresh",
     "show",
   ]
-  expect report_on(steps)[7..12] == [
+  expect report_on(two_row_session(steps))[7..12] == [
     `  new:  id  name`,
     `    #1  1   "A"      (edited; theirs: deleted)`,
     `    #2  3   "Bo Li"  (deleted; theirs: id=3 name="Bo Li")`,
@@ -58,7 +55,8 @@ test "known conflicts are shown after their row's state, and duplicates aren't" 
 }
 
 test "grids and tables that have drifted apart are shown" {
-  expect report_on(["set #1 id=null", "delete #1", "save", "show", "revert #1", "delete #2"]) == [
+  steps = ["set #1 id=null", "delete #1", "save", "show", "revert #1", "delete #2"]
+  expect report_on(two_row_session(steps)) == [
     `line 6: save`,
     `  old: refused, nothing written`,
     `    update id=1 set id=null  <- id can't be null`,
@@ -80,15 +78,6 @@ test "grids and tables that have drifted apart are shown" {
   ]
 }
 
-// Returns none if the session has a mistake.
-fn report_on_commands(commands: [Command]) -> List<Text>? {
-  rows = starting_rows.map(values => StartingRow { line: 0, values })
-  steps = List.filled_by(commands.size, at => Step { line: at + 1, command: commands[at] })
-  session = Session { columns: people_columns, rows, steps }
-  comparison = comparing.compare(session) catch _ { return none }
-  render(people_columns, comparison).lines().map(line => copy line)
-}
-
 // What a report should say of one side, going by the lines that `show` printed for its grid.
 fn unsaved_lines(side: Str, grid: [Text]) -> List<Text> {
   match grid.count(line => ["(edited", "(added", "(deleted"].any(mark => line.contains(mark))) {
@@ -100,18 +89,13 @@ fn unsaved_lines(side: Str, grid: [Text]) -> List<Text> {
 
 test "wherever a session ends, the rows left unsaved are those that show marks" (seed: u32) {
   set_time_limit(120s)
-  var rng = random.new(seed), commands = List<Command>()
-  for _ in 0..25 {
-    command: Command = if rng.below(5) == 0 {
-      :settle(Settlement { choice: Choice.all[rng.below(2)], position: none })
-    } else {
-      any_command(edit rng)
-    }
+  var rng = random.new(seed), steps = List<Step>()
+  for at in 1..=36 {
+    step = Step { line: at, command: any_command(edit rng) }
+    report = report_on(random_session(steps + [step])) catch _ { continue }  // It's a mistake.
+    steps.push(step)
 
-    report = report_on_commands(commands + [command]) else continue
-    commands.push(command)
-
-    shown = report_on_commands(commands + [:show]) else panic("show is never a mistake")
+    shown = report_on(random_session(steps + [Step { line: at + 1, command: :show }]))
     old_grid = shown.find_last_where(line => line.starts_with("  old:  id")) else panic("no grid")
     new_grid = shown.find_last_where(line => line.starts_with("  new:  id")) else panic("no grid")
     final_rows = shown.find_where(line => line.contains("final row")) else panic("no final rows")
