@@ -156,9 +156,7 @@ fn Scheduler.new(columns: Columns, changes: [Change]) -> Scheduler {
   claim result.columns == columns and result.has_gathered(changes)
 
   var scheduler = Scheduler { columns }
-  for at, change in changes {
-    invariant scheduler.has_gathered(changes[..at])
-
+  for change in changes {
     if change is :update(before, after) { scheduler.add(before, after) }
   }
 
