@@ -56,11 +56,7 @@ fn Draft.read(edit self, edit reader: LineReader) {
   }
 }
 
-type LineReader {
-  line: Int,
-  scanner: Scanner,
-  listed: Set<Text> = Set(),  // The columns in the line's list so far. No line has two lists.
-}
+type LineReader { line: Int, scanner: Scanner }
 
 const word_ends = ascii_set(" \t=\"")
 
@@ -80,9 +76,9 @@ fn LineReader.word(edit self) -> Text {
   word
 }
 
-fn LineReader.list_once(edit self, name: Str) {
-  if @listed.has(name) { fail @mistake("{name} is named twice") }
-  @listed.add(name)
+// A list can name each column only once. `is_same` says whether an earlier item names this one.
+fn LineReader.refuse_repeat<T>(self, name: Str, earlier: [T], is_same: fn(T) -> Bool) {
+  if earlier.any(is_same) { fail @mistake("{name} is named twice") }
 }
 
 fn LineReader.command(edit self, word: Str, columns: [Column]) -> Command {
@@ -112,7 +108,7 @@ fn LineReader.settlement(edit self, choice: Choice, columns: [Column]) -> Settle
   var named = List<Size>()
   while @has_more() {
     column = @column(columns)
-    @list_once(columns[column].name)
+    @refuse_repeat(columns[column].name, named, earlier => earlier == column)
     named.push(column)
   }
 
@@ -148,7 +144,7 @@ fn LineReader.new_columns(edit self) -> List<Column> {
       fail @mistake("{name} ends with {separator}, so leave that out of the column's name")
     }
 
-    @list_once(name)
+    @refuse_repeat(name, columns, earlier => earlier.name == name)
     columns.push(Column { name, is_unique: columns.size == key_column })
   }
 
@@ -196,7 +192,8 @@ fn LineReader.assignments(edit self, columns: [Column]) -> List<Assignment> {
   var assignments = List<Assignment>()
   while @has_more() {
     assignment = @assignment(columns)
-    @list_once(columns[assignment.column].name)
+    column = assignment.column
+    @refuse_repeat(columns[column].name, assignments, earlier => earlier.column == column)
     assignments.push(assignment)
   }
 
