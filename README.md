@@ -1,21 +1,22 @@
 # Pending edits in the grid
 
-Users of a query console edit rows in a grid and save them all at once. This command runs the same
-editing sessions through two change buffers, each on its own copy of one table, and prints their
-proposed writes, any conflicts and the final rows that differ.
+Users of a database console edit rows in a grid, and save them all at once. Until then, a change
+buffer holds their edits. This program shows what would happen if the console's old buffer were
+replaced by a new one.
 
-- **The old buffer** and the in-memory table are the Go package in console/. It replays every edit
-  literally, by key, in one transaction. The table checks its unique columns after each write.
-- **The new buffer** is in Stet, in src/, and saves to the same Go table. It combines each row's
-  edits, follows rows by the table's hidden ids, and writes nothing if there's a conflict. It orders
-  its writes so that a unique value is freed before it's taken. When rows trade values, one of them
-  holds a temporary value inside the transaction. For a number, that's the next one above the
-  column's largest, and for text it's `"~1"`, `"~2"` and so on. NOTES.md has the details.
+The old buffer replays every edit just as it was typed, so it can't save two rows that trade keys,
+and it overwrites other people's changes. The new buffer combines each row's edits, puts its writes
+in an order that the table will take, and reports a conflict if someone else got there first.
+
+You write an editing session in a text file. The program runs it through both buffers, each with its
+own copy of an in-memory table, and prints their writes, any conflicts and the final rows that
+differ.
 
 ## Running it
 
-`stet build` writes tmp/main, and needs Go 1.23 and a C compiler. Keep main.foreign beside it.
-Give it any number of session files, or one session on standard input.
+Run `stet build`, which needs Go 1.23 and a C compiler. It writes the program to tmp/main, along
+with a file main.foreign that has to stay beside it. Give the program any number of session files,
+or one session on standard input.
 
     $ cat examples/swap.session
     -- Two rows trade keys.
@@ -42,14 +43,27 @@ Give it any number of session files, or one session on standard input.
       old: id=2 name="Bo"
       new: id=2 name="Ann"
 
-There are more in examples/.
+The table checks its unique columns after every write, so it refuses the old buffer's first one. The
+new buffer moves Ann to the temporary key 3 until Bo has given up the key 2. There are more sessions
+in examples/, each with its report beside it.
 
-Just before the final rows, each side says how many rows it has left unsaved. Those are the rows
-that a last `show` would mark as edited, added or deleted, whether their save was refused or never
-tried. A side with none has no line.
+Edits that are still pending when a session ends aren't saved. So just before the final rows, each
+side says how many rows it has left unsaved, if it has any. Those are the rows that a last `show`
+would mark as edited, added or deleted, whether their save was refused or never tried.
 
-The exit code goes by the final rows alone. Like diff's, it's 0 if they're the same and 1 if any
-differ. It's 2 if a session can't be read or has a mistake, or its report can't be printed.
+The exit code is 0 if the final rows are the same, and 1 if any differ, whatever was left unsaved.
+It's 2 if a session can't be read or has a mistake, or its report can't be printed. The table and
+the old buffer run in a separate Go process, and the code is 101 if that process is lost.
+
+## What's proved and what's tested, in short
+
+It's proved that the new buffer keeps each edit with its row, and that a save writes nothing if
+someone else has changed an edited cell. It's also proved that the table takes the writes of a save
+that has no conflicts, and ends up with just the rows that the user wanted. Those proofs rest on a
+short description of the Go table.
+
+That the real table fits that description is only tested. So are the old buffer, printing reports,
+and nearly all of reading sessions. The full lists are [further down](#whats-proved).
 
 ## Sessions
 
@@ -108,86 +122,79 @@ examples/settle-cells.session.
 
 ## Limits
 
+- Every save reads the whole table, however little has changed, so many saves of a large table are
+  slow.
 - Decimals are text. So 9.50 sorts after 10.50, and swapping two of them in a unique column uses
   `"~1"` as the temporary value.
 - Deleting a row and adding an identical one writes both the delete and the insert, since the added
-  row is a different row, with its own hidden id.
+  row is a different row.
 
 ## What's proved
 
-These are proved of the new buffer, the comparison and the reading of bare words, for calls that
-don't panic. The numbers are those of the rules in NOTES.md.
-
-- **Editing (2, 4).** Typing, deleting and reverting reach the row that they name, and no other.
-  Typing, even in a key, touches no other cell. An added row has the values given, and null in its
-  other cells. An action is refused only if its row is missing or deleted, and then changes nothing.
-- **Sorting and refreshing (2, 3).** Sorting moves rows whole. Refreshing takes in every row that it
-  reads, loses no edit, moves none to another row, and remembers what each edited cell held at
-  first. Once it has found a conflict, typing in that row can't hide it. The grid never has a stored
-  row twice.
-- **Conflicts (3, 5).** A save reports each edited cell that someone else has changed, each edited
-  row that they've deleted, and each duplicate or null key that it would leave. It reports nothing
-  else, and if there are none of those, it has no conflict. Deleting a row counts as editing all its
-  cells, but a row that we've both deleted is no conflict. A cell that's typed back to its first
-  value isn't edited, unless a refresh or a save has already found a conflict there.
-- **Marks.** A row is marked with just its known conflicts, and with the values last read. If nobody
-  has changed the row since the grid read it, it has a mark exactly if a save would report that
-  someone else changed or deleted it. That `show` prints those marks is only tested.
-- **Settling (8, 9, 10).** `keep` and `take` do what the table above says to the known conflicts
-  that they name. Every other row is untouched, and so is every other cell, except that choosing for
-  a deleted row covers the whole row. They're refused only for a missing row or if there's nothing
-  to settle, and then change nothing. A kept cell that's still edited, or a kept delete, conflicts
-  with any value but the one that it was kept over. Once no conflict is marked, a save goes through,
-  if the edited rows are as last read and it would leave no duplicate or null key.
-- **Writes (1, 4, 5).** The table takes each of a save's writes in turn, however the rows trade
-  their unique values. It ends up with the edited cells' values, with the added rows and without
-  the deleted ones. Every other cell is as it was, so no temporary value is left. A row that's added
-  and then deleted is never inserted. A save that adds no row, deletes none and changes no value has
-  no writes. Planning a save never loops forever.
-- **Numbers (11).** If a column has only numbers and nulls, in the table and in my edits, a save
-  never writes text in it, even for a moment.
-- **Saving (6).** A save with conflicts doesn't write to the table, and keeps every edit. It reads
-  the edited and deleted rows again, moves none, and leaves the other rows as they were. Any other
-  save sends the table just its planned writes, as one transaction, and leaves no edits. That a
-  transaction happens whole or not at all is up to the Go table, and is only tested.
-- **Comparing (7).** Given the rows of the two final tables, every row that differs is found, and no
-  other.
-- **Bare words (12).** A bare value that's accepted is just the null, number or text that was typed,
-  and a row's number is just its label. For numbers, that's checked on every call. Every 64-bit
-  number is accepted in its plain spelling. Splitting a line into words, and printing the values,
-  are only tested.
-- **Unsaved rows (13).** The new buffer counts just the rows that it shows as edited, added or
-  deleted. The old buffer's count, and the lines in the report, are only tested.
-
-**The proofs stop at the Go code.** They take it that the rows read from the table have different
-ids, a cell for each column, no null key and no duplicate in a unique column. "The table" in the
-proofs about writes is `replay` in src/replaying.stet, a short description of the Go table. The
-command panics if the real one ever refuses a write of the new buffer's, or if the grid reads a row
+The proofs cover every call that doesn't panic. They stop at the Go code, and take it that each row
+read from the table has its own id, a cell for each column and a key, and that no unique value is
+duplicated. "The table" here is `replay` in src/replaying.stet, which describes the Go table. The
+program panics if the real one ever refuses a write of the new buffer's, or if the grid reads a row
 of the wrong width.
 
-`stet prove --list-claims` prints the claims. The longer proofs are in src/proofs/.
+- **Editing.** Typing, deleting and reverting change only the row that they name, and typing changes
+  only one cell. They're refused only for a missing or deleted row, and then change nothing. An
+  added row has the values that were given, and null in its other cells.
+- **Sorting and refreshing.** Neither loses an edit or moves one to another row. A refresh takes in
+  every row that it reads, and remembers the value that each edit was made over. Typing can't hide a
+  conflict that it has found.
+- **Conflicts.** A save reports each cell that I've edited or deleted and someone else has changed,
+  each row that I've edited and they've deleted, and each duplicate or null key that it would leave.
+  It reports nothing else. If there are any, it writes nothing and keeps every edit, and otherwise
+  it goes through.
+- **Settling.** `keep` and `take` do what the table above says to the known conflicts that they
+  name, and touch nothing else. A kept delete, or a kept cell that's still edited, conflicts with
+  any value but the one that it was kept over. While the grid's reading of a row is current, the row
+  has a mark just when a save would report that someone else changed or deleted it.
+- **Writes.** A save that goes through is one transaction. The table takes each of its writes,
+  however the rows trade their unique values, and ends up with the edited values, with the added
+  rows and without the deleted ones. Every other cell is as it was, and a row that's added and then
+  deleted is never inserted. Planning the writes never loops forever.
+- **Temporary values.** None is left after a save. If a column has only numbers and nulls, in the
+  table and in the edits, a save never writes text in it.
+- **Comparing.** Given the rows of the two final tables, every row that differs is found, and no
+  other. The new buffer counts as unsaved just the rows that it shows as edited, added or deleted.
+- **Bare words.** Every 64-bit number is accepted in its plain spelling. A bare value or a row's
+  number that's accepted is just what was typed. For numbers, that's checked on every call.
+
+`stet prove` checks the claims, and `stet prove --list-claims` prints them.
 
 ## What's only tested
 
-- That the Go table does what `replay` says, undoes a refused transaction, and keeps each row's
-  hidden id. Random transactions are compared with a plain table, and that with `replay`
-  (src/replaying.tests).
-- The old buffer. Random sessions, with someone else writing, are compared with a plain model after
-  every step (src/old_model.tests).
-- Whole sessions of the new buffer on the real table, including that a refresh reads that table, the
-  grid's order, the values, states and marks that it shows, how many times each conflict is listed,
-  and that nothing panics. They're compared with a plain model too, with up to five unique columns
+`stet test --scripts` runs the tests.
+
+- The Go table does what `replay` says, undoes a refused transaction, and keeps each row's id. It's
+  compared with a plain table on random transactions (src/replaying.tests).
+- The old buffer agrees with a plain model of it in random sessions (src/old_model.tests).
+- The new buffer agrees with a plain model in whole sessions on the real table, and doesn't panic.
+  That covers the grid's order, what it shows, and how often each conflict is listed
   (src/trials.tests).
-- Passing each line of a session to both sides, and reading their final tables
-  (src/comparing.tests).
-- That edits are combined. A changed row gets one write, or two if it's in a cycle, and they name
-  only the cells that change (src/trials.tests). A single cycle needs just one extra write.
-- Which temporary numbers and text are chosen. Random saves, and every rearrangement of two unique
-  columns in four rows, are compared with a plain model (src/trials.tests).
-- That numbers take no more writes than text (11), and in the same order. The order is settled
-  before any temporary value is chosen (src/ordering.tests).
-- That SQL's habits are refused, that any text can be quoted, and that printed values read back
-  (14), in every place that takes a value (src/reports.tests).
-- That a report's "left unsaved" lines agree with a last `show`, wherever a random session ends
+- A changed row gets one write, or two if it's in a cycle, and they name only the cells that change.
+  The temporary values are those that NOTES.md gives (src/write_checks.tests), and numbers take no
+  more writes than text (src/ordering.tests).
+- Each line of a session reaches both sides, and their final tables are read (src/comparing.tests).
+- SQL's habits are refused, any text can be quoted, and printed values read back
+  (src/spelling.tests).
+- A report prints the marks, and its "left unsaved" lines agree with a last `show`
   (src/reports.tests).
-- The rest of reading sessions, printing reports, exit codes and the time that a long session takes.
+- The rest of reading sessions and printing reports is tested by examples, as are the exit codes 0
+  to 2 and the time that a long session takes (test/run.sh).
+
+## Finding your way around
+
+NOTES.md has the rules that must always hold, and the finer points that this page leaves out.
+
+| Where | What's there |
+|-|-|
+| console/, src/legacy.* | The Go table and the old buffer, and the port that calls them. The table gives each row a hidden id, which outlasts changes to its key. |
+| src/sessions.stet, src/spelling.stet | Reading a session, and reading and printing a value. |
+| src/buffers.stet, src/rows.stet, src/rows/ | The new buffer, which follows each row by its id. |
+| src/saving.stet, src/ordering.stet, src/temporaries.stet | Checking a save, ordering its writes and choosing its temporary values. |
+| src/comparing.stet, src/reports.stet | Running both sides, and putting the result into words. |
+| src/proofs/ | The longer proofs. |
+| examples/ | Sessions and their reports. Every pair that's put here is tested. |
